@@ -1,0 +1,155 @@
+// One meter's readings and replacements, and the water that they add up to.
+import time
+import ./amounts { CubicMeters, Volume }
+
+// How many digits a dial has before the point. A Volume can't hold a full turn of a longer one.
+pub type Digits = Int where 1 <= it <= 15
+
+// What was written down at one visit to a meter.
+pub data Entry {
+  date: time.Date,
+  dial: Volume,               // At a replacement, this is the old meter's last reading.
+  rollover: Digits? = none,   // The dial, which has this many digits, has passed zero.
+  new_meter: Volume? = none,  // The meter was replaced by one that showed this.
+}
+
+// The reading that the next entry counts from.
+pub fn Entry.resumes_at(self) -> Volume { @new_meter else @dial }
+
+pub type Refusal =
+  | not_later(time.Date)
+  | unmarked_drop(Volume)
+  | needless_rollover(Volume)
+  | dial_too_short(Volume)
+  | too_much_water
+
+pub fn Refusal.message(self) -> Text {
+  match self {
+    :not_later(previous) =>
+      "the date isn't after {previous}; list a meter's entries in order, one for each day"
+    :unmarked_drop(previous) =>
+      "the reading is lower than the one before, {previous}; correct it, record a replacement, "
+        + "or mark it as in `rollover 5 digits`"
+    :needless_rollover(previous) =>
+      "the reading is marked as a rollover, but isn't lower than the one before, {previous}"
+    :dial_too_short(previous) => "the reading before, {previous}, doesn't fit in so few digits"
+    :too_much_water => "the meter's use is too large to add up"
+  }
+}
+
+fn full_turn(digits: Digits) -> CubicMeters {
+  claim result.units == 1000 * Int(10).power(digits)
+
+  CubicMeters(Int(10).pow(digits))
+}
+
+// Whether an entry can come after a dial showed `previous`.
+spec fn can_follow(previous: Volume, entry: Entry) -> Bool {
+  match entry.rollover {
+    none => entry.dial >= previous
+    some(digits) => entry.dial < previous and previous.units < 1000 * Int(10).power(digits)
+  }
+}
+
+spec fn liters_since(previous: Volume, entry: Entry) -> Int {
+  turn = if entry.rollover is some(digits) { 1000 * Int(10).power(digits) } else { 0 }
+  entry.dial.units - previous.units + turn
+}
+
+fn water_since(previous: Volume, entry: Entry) -> Volume {
+  claim succeeds == can_follow(previous, entry)
+  claim if succeeds { result.units == liters_since(previous, entry) }
+
+  digits = entry.rollover else {
+    if entry.dial < previous { fail Refusal.unmarked_drop(previous) }
+    return entry.dial - previous
+  }
+
+  if entry.dial >= previous { fail Refusal.needless_rollover(previous) }
+  turn = full_turn(digits)
+  if previous >= turn { fail Refusal.dial_too_short(previous) }
+  turn - previous + entry.dial
+}
+
+// An entry, with all the water that has passed since the meter's first one.
+pub data Point { entry: Entry, total: Volume }
+
+spec fn is_next(earlier: Point, later: Point) -> Bool {
+  previous = earlier.entry.resumes_at()
+  earlier.entry.date < later.entry.date
+    and can_follow(previous, later.entry)
+    and later.total.units == earlier.total.units + liters_since(previous, later.entry)
+}
+
+pub type History { pub readonly points: List<Point> = [] }
+  claim every i in 1..@points.size { is_next(@points[i - 1], @points[i]) }
+
+  // A reading that's lower than the one before it is always a marked rollover.
+  claim every i in 1..@points.size {
+    if @points[i].entry.dial < @points[i - 1].entry.resumes_at() {
+      @points[i].entry.rollover is not none
+    }
+  }
+
+pub fn History.new() -> History { History {} }
+
+pub fn History.add(edit self, entry: Entry) {
+  claim if succeeds {
+    @points.map(point => point.entry) == (old @points).map(point => point.entry) + [entry]
+  }
+
+  last = @points.last() else return @points.push(Point { entry, total: 0 })
+  if entry.date <= last.entry.date { fail Refusal.not_later(last.entry.date) }
+  water = water_since(last.entry.resumes_at(), entry)
+  total = CubicMeters(last.total).checked_add(water) else fail Refusal.too_much_water
+  @points.push(Point { entry, total })
+}
+
+pub data Period { from: time.Date, to: time.Date } where from < to
+
+// What a meter measured in a period, and the entries that show it.
+pub data Usage { water: Volume, entries: List<Entry> }
+
+pub data NotRead { date: time.Date }
+
+spec fn History.is_read_on(self, date: time.Date) -> Bool {
+  any point in @points { point.entry.date == date }
+}
+
+// Adds up the water from each entry to the next, without looking at the running totals.
+spec fn liters_between(points: [Point], first: Int, last: Int) -> Int {
+  if not 0 <= first < last < points.size { return 0 }
+  liters_between(points, first, last - 1)
+    + liters_since(points[last - 1].entry.resumes_at(), points[last].entry)
+}
+
+proof fn totals_add_up(history: History, first: Int, last: Int) {
+  require 0 <= first <= last < history.points.size
+  claim history.points[last].total.units - history.points[first].total.units
+    == liters_between(history.points, first, last)
+}
+
+fn History.position(self, date: time.Date) -> Int {
+  @points.find_where(point => point.entry.date == date) else fail NotRead { date }
+}
+
+pub fn History.usage(self, period: Period) -> Usage {
+  claim succeeds == (@is_read_on(period.from) and @is_read_on(period.to))
+  claim if succeeds {
+    any first in 0..@points.size {
+      any last in first..@points.size {
+        @points[first].entry.date == period.from
+          and @points[last].entry.date == period.to
+          and result.water.units == liters_between(@points, first, last)
+      }
+    }
+  }
+
+  first = @position(period.from)
+  last = @position(period.to)
+  proof totals_add_up(self, first, last)
+  Usage {
+    water: @points[last].total - @points[first].total,
+    entries: @points[first..=last].map(point => point.entry),
+  }
+}

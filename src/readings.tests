@@ -1,0 +1,84 @@
+fn day(number: Int) -> time.Date { time.Date.of(2026, 1, number) else panic("a day in January") }
+
+fn history_of(entries: [Entry]) -> History {
+  var history = History()
+  for entry in entries { history.add(entry) }
+  history
+}
+
+fn water(entries: [Entry], from: Int, to: Int) -> Volume {
+  history_of(entries).usage(Period { from: day(from), to: day(to) }).water
+}
+
+// The water between a reading on the first day and an entry on the second.
+fn water_after(previous: Volume, dial: Volume, rollover: Digits? = none) -> Volume {
+  water([Entry { date: day(1), dial: previous }, Entry { date: day(2), dial, rollover }], 1, 2)
+}
+
+test "use is the difference between two readings" {
+  expect water_after(10.5, 12.125) == 1.625
+  expect water_after(7, 7) == 0
+}
+
+test "a lower reading is a rollover only if it's marked" {
+  expect water_after(99_990, 15) fails :unmarked_drop(_)
+  expect water_after(10, 9.999) fails :unmarked_drop(_)
+  expect water_after(99_990, 15, rollover: 5) == 25
+  expect water_after(9.999, 0, rollover: 1) == 0.001
+}
+
+test "a mark that doesn't fit the readings is refused" {
+  expect water_after(15, each(15, 16), rollover: 5) fails :needless_rollover(_)
+  expect water_after(100_000, 15, rollover: 5) fails :dial_too_short(_)
+}
+
+test "a replacement joins the old meter's use to the new one's" {
+  entries = [
+    Entry { date: day(1), dial: 990 },
+    Entry { date: day(2), dial: 5, rollover: 3, new_meter: 400 },
+    Entry { date: day(3), dial: 402, new_meter: 0.5 },
+    Entry { date: day(9), dial: 1 },
+  ]
+  expect water(entries, 1, 9) == 17.5
+  expect water(entries, 1, 2) == 15
+  expect water(entries, 2, 9) == 2.5
+  expect water(entries, 1, 4) fails NotRead { date: day(4) }
+}
+
+test "entries have to be in order, one for each day" {
+  first = Entry { date: day(2), dial: 1 }
+  expect history_of([first, Entry { date: day(each(1, 2)), dial: 2 }]) fails :not_later(_)
+}
+
+test "a total that doesn't fit is refused" {
+  huge: Volume = 9_000_000_000_000_000
+  expect history_of([
+    Entry { date: day(1), dial: 0 },
+    Entry { date: day(2), dial: huge, new_meter: 0 },
+    Entry { date: day(3), dial: huge },
+  ]) fails :too_much_water
+}
+
+type Liters = Int where 0 <= it < 10_000
+data Visit { flow: Liters, new_meter: Liters? }
+
+test "a dial that's watched as it turns gives back the water that flowed" (
+  start: Liters,
+  visits: List<Visit>,
+) {
+  var date = day(1), shown: Int = start, flowed = 0
+  var history = history_of([Entry { date, dial: CubicMeters.units(shown) }])
+  for visit in visits {
+    date = date.plus_days(1) else panic("a date in range")
+    history.add(Entry {
+      date,
+      dial: CubicMeters.units((shown + visit.flow) % 10_000),
+      rollover: if shown + visit.flow >= 10_000 { 1 } else { none },
+      new_meter: if visit.new_meter is some(liters) { CubicMeters.units(liters) } else { none },
+    })
+
+    shown = visit.new_meter else ((shown + visit.flow) % 10_000)
+    flowed += visit.flow
+    expect history.usage(Period { from: day(1), to: date }).water.units == flowed
+  }
+}
