@@ -3,6 +3,10 @@
 pub type CubicMeters = Decimal(3)  // The last place is a liter.
 pub type Volume = CubicMeters where it >= 0
 
+pub type Hundredths = Decimal(2)
+pub type Area = Hundredths where it > 0
+pub type Percent = Hundredths where 0 <= it <= 100
+
 // Decimal's own reader also takes signs and exponents, which on a dial can only be typing mistakes.
 fn is_plain_number(word: Str) -> Bool { word.bytes.all(byte => byte.is_digit() or byte == '.') }
 
@@ -11,9 +15,30 @@ pub fn parse_volume(word: Str) -> Volume? {
   Volume.of(try CubicMeters.read(word))
 }
 
+pub fn parse_area(word: Str) -> Area? {
+  if not is_plain_number(word) { return none }
+  Area.of(try Hundredths.read(word))
+}
+
+pub fn parse_percent(word: Str) -> Percent? {
+  number = try word.strip_suffix("%")
+  if not is_plain_number(number) { return none }
+  Percent.of(try Hundredths.read(number))
+}
+
 test "a volume is a plain number with at most three decimal places" {
   expect parse_volume("00120") == 120
   expect parse_volume("0.125") == 0.125
   expect parse_volume(each("", ".", "-1", "+1", "1e3", "1,5", "1.2.3", "0.0005")) is none
   expect parse_volume("9".repeat(20)) is none
+}
+
+test "an area is above zero" {
+  expect parse_area("54.25") == 54.25
+  expect parse_area(each("0", "-1", "1e2", "1.001")) is none
+}
+
+test "a percentage has its sign, and is at most 100" {
+  expect parse_percent("0%") == 0 and parse_percent("2.5%") == 2.5 and parse_percent("100%") == 100
+  expect parse_percent(each("5", "%", "-1%", "100.01%")) is none
 }

@@ -1,0 +1,128 @@
+// What each line of an outline says. The outline module puts the lines together.
+import time
+import ./amounts { Area, Percent, Volume }
+import ./mistake { Mistake }
+import ./readings { Digits, Entry }
+
+pub type Kind = meter | apartment
+
+// Who pays for the water that a meter's children don't account for.
+pub type Rule = equally | by_use | by_area | owner
+
+pub type Content =
+  | heading(Kind, Text)
+  | entry(Entry)
+  | share(Rule)
+  | tolerance(Percent)
+  | area(Area)
+
+pub data Line { number: Int, indent: Text, content: Content }
+
+data BadLine { message: Text }
+
+// Leaves out blank lines and comments.
+pub fn parse_lines(text: Str) -> List<Line> {
+  var lines = List<Line>()
+  for index, line in text.lines() {
+    words = words_before_comment(line)
+    if words.is_empty() { continue }
+    number = index + 1
+    content = parse_content(words) catch e { fail Mistake { line: number, message: e.message } }
+    lines.push(Line { number, indent: line[..line.size - line.trim_start().size], content })
+  }
+
+  lines
+}
+
+// After a line's first word, only a # by itself begins a comment, so that "Flat #4" is a name.
+fn words_before_comment(line: Str) -> List<Str> {
+  if line.trim_start().starts_with("#") { return [] }
+  var words = line.words().list()
+  if words.find("#") is some(at) { words.truncate(at) }
+  words
+}
+
+fn parse_content(words: [Str]) -> Content {
+  rest = words[1..]
+  match words[0] {
+    "meter" => :heading(:meter, parse_name(rest))
+    "apartment" => :heading(:apartment, parse_name(rest))
+    "reading" => :entry(parse_reading(rest))
+    "replaced" => :entry(parse_replacement(rest))
+    "share" => :share(parse_rule(rest.join(" ")) else fail BadLine {
+      message: "expected `share equally`, `share by use`, `share by area` or `share owner`",
+    })
+    "tolerance" => :tolerance(amounts.parse_percent(rest.join(" "))
+      else fail BadLine { message: "expected a tolerance from 0% to 100%, as in `tolerance 7.5%`" })
+    "area" => :area(amounts.parse_area(rest.join(" ")) else fail BadLine {
+      message: "expected an area above 0 with at most two decimal places, as in `area 54.5`",
+    })
+    else => fail BadLine {
+      message: "expected meter, apartment, reading, replaced, share, tolerance or area, "
+        + "but found `{words[0]}`",
+    }
+  }
+}
+
+fn parse_name(words: [Str]) -> Text {
+  if words.is_empty() { fail BadLine { message: "the name is missing" } }
+  words.join(" ")
+}
+
+table parse_rule(text: Str) -> Rule? {
+  "equally" => :equally
+  "by use"  => :by_use
+  "by area" => :by_area
+  "owner"   => :owner
+  else      => none
+}
+
+fn parse_reading(words: [Str]) -> Entry {
+  match words {
+    [date, dial] => parse_entry(date, dial)
+    [date, dial, "rollover", digits, "digits"] => Entry {
+      ..parse_entry(date, dial),
+      rollover: parse_digits(digits),
+    }
+    else => fail BadLine {
+      message: "expected `reading DATE NUMBER` or `reading DATE NUMBER rollover N digits`",
+    }
+  }
+}
+
+fn parse_replacement(words: [Str]) -> Entry {
+  match words {
+    [date, "old", dial, "new", start] => Entry {
+      ..parse_entry(date, dial),
+      new_meter: parse_dial(start),
+    }
+    [date, "old", dial, "rollover", digits, "digits", "new", start] => Entry {
+      ..parse_entry(date, dial),
+      rollover: parse_digits(digits),
+      new_meter: parse_dial(start),
+    }
+    else => fail BadLine {
+      message: "expected `replaced DATE old NUMBER new NUMBER`, "
+        + "with any `rollover N digits` before `new`",
+    }
+  }
+}
+
+fn parse_entry(date: Str, dial: Str) -> Entry {
+  Entry {
+    date: time.Date.parse(date)
+      else fail BadLine { message: "expected a date such as 2026-03-31, but found `{date}`" },
+    dial: parse_dial(dial),
+  }
+}
+
+fn parse_dial(word: Str) -> Volume {
+  amounts.parse_volume(word) else fail BadLine {
+    message: "expected cubic meters with at most three decimal places, but found `{word}`",
+  }
+}
+
+fn parse_digits(word: Str) -> Digits {
+  if word.parse_digits(10) is some(number) and Digits.of(number) is some(digits) { return digits }
+  fail BadLine { message: "expected a number of digits from 1 to 15, but found `{word}`" }
+}

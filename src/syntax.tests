@@ -1,0 +1,51 @@
+fn content(line: Str) -> Content { parse_lines(line)[0].content }
+
+test "lines keep their numbers and indents, past comments and blank lines" {
+  expect parse_lines("\u{feff}#note\r\nmeter Main # cellar\r\n \r\n\t apartment Flat   #4") == [
+    Line { number: 2, indent: "", content: :heading(:meter, "Main") },
+    Line { number: 4, indent: "\t ", content: :heading(:apartment, "Flat #4") },
+  ]
+}
+
+test "readings and replacements" {
+  date = time.Date.of(2026, 3, 31) else panic("that's a date")
+  expect content("reading 2026-03-31 12.5") == :entry(Entry { date, dial: 12.5 })
+  expect content("reading 2026-03-31 12.5 rollover 5 digits")
+    == :entry(Entry { date, dial: 12.5, rollover: 5 })
+  expect content("replaced 2026-03-31 old 12.5 new 1")
+    == :entry(Entry { date, dial: 12.5, new_meter: 1 })
+  expect content("replaced 2026-03-31 old 12.5 rollover 4 digits new 1")
+    == :entry(Entry { date, dial: 12.5, rollover: 4, new_meter: 1 })
+}
+
+test "settings" {
+  expect content("share equally") == :share(:equally)
+  expect content("share by  use") == :share(:by_use)
+  expect content("share by area") == :share(:by_area)
+  expect content("share owner") == :share(:owner)
+  expect content("tolerance 7.5%") == :tolerance(7.5)
+  expect content("area 54.5") == :area(54.5)
+}
+
+test "a line that can't be read is refused with its number" {
+  line = each(
+    "Flat 1",
+    "meter",
+    "apartment # no name",
+    "reading 2026-03-31",
+    "reading 2026-02-30 1",
+    "reading 2026-03-31 1 200",
+    "reading 2026-03-31 -1",
+    "reading 2026-03-31 1 rollover",
+    "reading 2026-03-31 1 rollover 0 digits",
+    "reading 2026-03-31 1 rollover 16 digits",
+    "replaced 2026-03-31 old 1",
+    "replaced 2026-03-31 new 0 old 1",
+    "replaced 2026-03-31 old 1 new x",
+    "share",
+    "share by rooms",
+    "tolerance 5",
+    "area 5 4",
+  )
+  expect parse_lines("\n{line}") fails Mistake { line: 2, .. }
+}
