@@ -1,0 +1,91 @@
+// Builds the tree of meters from an outline's indented lines.
+import unicode
+import ./amounts { Area, Percent }
+import ./mistake { Mistake }
+import ./readings { History }
+import ./syntax { Kind, Line, Rule }
+
+// A meter or an apartment as it was written. A setting that it doesn't give is none.
+pub data Block {
+  line: Int,
+  kind: Kind,
+  name: Text,
+  history: History,
+  rule: Rule? = none,
+  tolerance: Percent? = none,
+  area: Area? = none,
+  children: List<Block> = [],
+}
+
+// Returns the main meter's block.
+pub fn parse(text: Str) -> Block {
+  lines = syntax.parse_lines(text)
+  first = lines.first() else fail Mistake { line: 1, message: "the outline has no meters" }
+  :heading(:meter, name) = first.content
+    else fail mistake_at(first, "the outline has to begin with the main meter, as in `meter Main`")
+
+  var next = 1
+  root = parse_block(first, :meter, name, lines, edit next)
+  if lines.get(next) is some(extra) {
+    fail mistake_at(extra, "everything has to be indented under the one main meter")
+  }
+
+  check_names(lines)
+  root
+}
+
+fn mistake_at(line: Line, message: Str) -> Mistake { Mistake { line: line.number, message } }
+
+// Reads the lines that are indented under a heading, and leaves `next` just past them.
+fn parse_block(heading: Line, kind: Kind, name: Str, lines: [Line], edit next: Int) -> Block {
+  var block = Block { line: heading.number, kind, name, history: History() }
+  body_start = next
+  while lines.get(next) is some(line) and line.indent.size > heading.indent.size {
+    if line.indent != lines[body_start].indent or not line.indent.starts_with(heading.indent) {
+      fail mistake_at(line, "the indentation doesn't line up with the lines above")
+    }
+
+    if not belongs_in(kind, line.content) { fail mistake_at(line, misplaced_message(kind)) }
+    next += 1
+    match line.content {
+      :heading(child_kind, child_name) =>
+        block.children.push(parse_block(line, child_kind, child_name, lines, edit next))
+      :entry(entry) => block.history.add(entry) catch e { fail mistake_at(line, e.message()) }
+      :share(rule) => set_once(edit block.rule, rule, line)
+      :tolerance(percent) => set_once(edit block.tolerance, percent, line)
+      :area(area) => set_once(edit block.area, area, line)
+    }
+  }
+
+  block
+}
+
+fn belongs_in(kind: Kind, content: syntax.Content) -> Bool {
+  match content {
+    :entry(_) => true
+    :area(_) => kind == :apartment
+    :heading(_, _) | :share(_) | :tolerance(_) => kind == :meter
+  }
+}
+
+table misplaced_message(kind: Kind) -> Str {
+  :meter     => "only an apartment has an area"
+  :apartment => "an apartment holds only readings, replacements and its area"
+}
+
+fn set_once<T>(edit setting: T?, take value: T, line: Line) {
+  if setting is not none { fail mistake_at(line, "the block already has this setting") }
+  setting = value
+}
+
+// A statement refers to meters by name alone, so no two may have the same one.
+fn check_names(lines: [Line]) {
+  var first_lines = Map<Text, Int>()
+  for line in lines {
+    :heading(_, name) = line.content else continue
+    first = first_lines.get_or_insert(unicode.name_key(name), line.number)
+    if first != line.number {
+      fail mistake_at(line, "line {first} already has the name {name}")
+    }
+  }
+}

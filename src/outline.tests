@@ -1,0 +1,66 @@
+fn shape(block: Block) -> Text {
+  if block.children.is_empty() { return block.name }
+  inner = block.children.map(child => shape(child)).join(" ")
+  "{block.name}({inner})"
+}
+
+fn refusal(text: Str) -> Text {
+  _ = parse(text) catch e { return "{e.line}: {e.message}" }
+  "accepted"
+}
+
+test "indentation makes the tree, with spaces or tabs" {
+  step = each(" ", "    ", "\t")
+  text = "meter M\n>meter A\n>>apartment 1\n>>meter B\n>>>apartment 2\n>apartment 3"
+  expect shape(parse(text.replace(">", step))) == "M(A(1 B(2)) 3)"
+}
+
+test "a line belongs to the block that it's indented under, even after a child" {
+  root = parse("""
+    meter Main
+      reading 2026-01-01 1
+      apartment 1
+        area 40
+        reading 2026-01-01 5
+      reading 2026-02-01 3
+      share by area
+      tolerance 5%
+    """)
+  expect root.history.points.map(point => point.entry.dial.units) == [1000, 3000]
+  expect root.rule == :by_area and root.tolerance == 5
+  expect root.children[0].area == 40 and root.children[0].history.points.size == 1
+}
+
+test "there's exactly one main meter" {
+  expect refusal(each("", "# nothing\n")) == "1: the outline has no meters"
+  expect refusal(each("apartment 1", "share owner")).starts_with("1: the outline has to begin")
+  expect refusal(each("meter A\nmeter B", " meter A\nshare owner")).starts_with("2: everything")
+}
+
+test "indentation that could mean two things is refused" {
+  expect refusal(
+    each(
+      "meter M\n    meter A\n  meter B",
+      "meter M\n  share owner\n    meter B",
+      "meter M\n meter A\n\tmeter B",
+      "meter M\n\tmeter A\n    meter B",
+    )
+  ).starts_with("3: the indentation")
+}
+
+test "a line that would have no effect is refused" {
+  expect refusal("meter M\n area 5") == "2: only an apartment has an area"
+  line = each("meter X", "apartment 2", "share owner", "tolerance 1%")
+  expect refusal("meter M\n apartment 1\n  {line}").starts_with("3: an apartment holds only")
+  expect refusal("meter M\n share owner\n share equally") == "3: the block already has this setting"
+}
+
+test "a name can't be used twice" {
+  expect refusal("meter M\n apartment Flat 1\n meter A\n  apartment flat  1")
+    == "4: line 2 already has the name flat 1"
+}
+
+test "an unmarked lower reading is refused at its line" {
+  expect refusal("meter M\n reading 2026-01-01 9\n reading 2026-02-01 8")
+    .starts_with("3: the reading is lower than the one before, 9.000;")
+}
