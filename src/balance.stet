@@ -1,0 +1,90 @@
+// Compares each meter with its children over one period, from the leaves upward.
+import ./amounts { Area, CubicMeters, Percent, Volume }
+import ./mistake { Mistake }
+import ./outline { Block }
+import ./readings { Entry, Period }
+import ./syntax { Kind, Rule }
+
+// A meter that doesn't give one of these takes its parent's.
+pub data Policy { rule: Rule = :owner, tolerance: Percent = 10 }
+
+pub type Node {
+  pub readonly line: Int,
+  pub readonly kind: Kind,
+  pub readonly name: Text,
+  pub readonly area: Area?,
+  pub readonly policy: Policy,
+  pub readonly entries: List<Entry>,
+  pub readonly measured: Volume,
+  pub readonly below: Volume,
+  pub readonly children: List<Node>,
+}
+  claim @below.units == @children.sum(child => child.consumption().units)
+
+// The water that passed this point, as far as the meters show. A meter that's stuck counts as what
+// its children used, or its parent would take their water for a loss and bill it again.
+pub fn Node.consumption(self) -> Volume { max(@measured, @below) }
+
+// The water that no child accounts for. For a meter with no children, that's all of it.
+pub fn Node.unaccounted(self) -> Volume { @consumption() - @below }
+
+pub type Flag = less_than_children(Volume) | suspicious_loss(Volume)
+
+pub fn Node.flag(self) -> Flag? {
+  // A parent that measured less than its children is never passed over.
+  claim if @measured.units < @children.sum(child => child.measured.units) {
+    result is some(:less_than_children(_))
+  }
+
+  spec loss = @measured.units - @below.units
+  claim match result {
+    some(:less_than_children(water)) => loss < 0 and water.units == -loss
+    some(:suspicious_loss(water)) => water.units == loss and @is_over_tolerance(loss)
+    none => loss >= 0 and not @is_over_tolerance(loss)
+  }
+
+  if @measured < @below { return :less_than_children(@below - @measured) }
+  if @children.is_empty() { return none }
+  allowed = CubicMeters(@measured).mul_div(@policy.tolerance.units, 10_000, :floor)
+    else panic("a tolerance is at most the whole")
+  if @unaccounted() > allowed { :suspicious_loss(@unaccounted()) } else { none }
+}
+
+// A tolerance's units are hundredths of a percent. What a leaf measures is use, and not a loss.
+spec fn Node.is_over_tolerance(self, liters: Int) -> Bool {
+  @children.size > 0 and liters * 10_000 > @policy.tolerance.units * @measured.units
+}
+
+pub fn measure(block: Block, period: Period, inherited: Policy = Policy {}) -> Node {
+  usage = block.history.usage(period) catch e {
+    fail Mistake { line: block.line, message: "{block.name} has no reading on {e.date}" }
+  }
+
+  policy = Policy {
+    rule: block.rule else inherited.rule,
+    tolerance: block.tolerance else inherited.tolerance,
+  }
+
+  var children = List<Node>(), below: Volume = 0
+  for child_block in block.children {
+    child = measure(child_block, period, policy)
+    below = CubicMeters(below).checked_add(child.consumption()) else fail Mistake {
+      line: block.line,
+      message: "the use below {block.name} is too large to add up",
+    }
+
+    children.push(child)
+  }
+
+  Node {
+    line: block.line,
+    kind: block.kind,
+    name: block.name,
+    area: block.area,
+    policy,
+    entries: usage.entries,
+    measured: usage.water,
+    below,
+    children,
+  }
+}

@@ -1,0 +1,54 @@
+import ./sketch { building }
+
+test "a loss is located at the meter whose children don't account for it" {
+  root = building("""
+    meter Main = 100
+      meter A = 60
+        apartment 1 = 20
+        apartment 2 = 10
+      meter Garden = 38
+    """)
+  expect root.unaccounted() == 2 and root.flag() is none
+  expect root.children[0].flag() == :suspicious_loss(30)
+  expect root.children[1].unaccounted() == 38 and root.children[1].flag() is none
+}
+
+test "a loss is suspicious only above the tolerance" {
+  expect building("meter M = 100\n  apartment 1 = 90").flag() is none
+  expect building("meter M = 100\n  apartment 1 = 89.999").flag() == :suspicious_loss(10.001)
+  expect building("meter M = 0\n  tolerance 0%\n  apartment 1 = 0").flag() is none
+  expect building("meter M = 5\n  tolerance 100%\n  apartment 1 = 0").flag() is none
+}
+
+test "a stuck riser is flagged, and doesn't look like a loss at the main meter" {
+  root = building("meter M = 50\n  meter A = 0\n    apartment 1 = 50")
+  expect root.children[0].flag() == :less_than_children(50)
+  expect root.unaccounted() == 0 and root.flag() is none
+}
+
+test "a rule and a tolerance hold for the meters below, until one gives its own" {
+  root = building("""
+    meter Main = 0
+      meter A = 0
+        meter B = 0
+          tolerance 1%
+        share by use
+      tolerance 5%
+    """)
+  expect root.policy == Policy { rule: :owner, tolerance: 5 }
+  expect root.children[0].policy == Policy { rule: :by_use, tolerance: 5 }
+  expect root.children[0].children[0].policy == Policy { rule: :by_use, tolerance: 1 }
+}
+
+test "a meter that wasn't read is refused" {
+  expect building("meter M = 1\n  apartment 1\n    reading 2026-01-01 0") fails Mistake {
+    line: 4,
+    message: "1 has no reading on 2026-02-01",
+  }
+}
+
+test "children whose use doesn't fit in a total are refused" {
+  expect building(
+    "meter M = 1\n  meter A = 9000000000000000\n  meter B = 9000000000000000"
+  ) fails Mistake { line: 1, message: "the use below M is too large to add up" }
+}
