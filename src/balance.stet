@@ -18,6 +18,7 @@ pub type Node {
   pub readonly measured: Volume,
   pub readonly below: Volume,
   pub readonly children: List<Node>,
+  pub readonly apartment_count: Int,  // at or below this node
 }
   claim @below.units == @children.sum(child => child.consumption().units)
 
@@ -76,6 +77,11 @@ pub fn measure(block: Block, period: Period, inherited: Policy = Policy {}) -> N
     children.push(child)
   }
 
+  apartment_count = match block.kind {
+    :apartment => 1
+    :meter => children.sum(child => child.apartment_count)
+  }
+
   Node {
     line: block.line,
     kind: block.kind,
@@ -86,5 +92,6 @@ pub fn measure(block: Block, period: Period, inherited: Policy = Policy {}) -> N
     measured: usage.water,
     below,
     children,
+    apartment_count,
   }
 }

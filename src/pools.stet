@@ -1,0 +1,120 @@
+// Divides the main meter's use into pools: one for each meter's water that no child accounts for.
+import ./amounts { Area, CubicMeters, Volume }
+import ./balance { Node }
+import ./readings { Entry }
+import ./syntax { Rule }
+
+pub data Apartment { line: Int, name: Text, area: Area?, entries: List<Entry>, used: Volume }
+
+// A run of apartments, by their positions in the outline's order.
+pub data Span { start: Int, end: Int }
+
+pub type Source = own_use | common_use | unexplained
+
+pub data Pool {
+  meter: Text,
+  source: Source,
+  rule: Rule,
+  served: Span,
+  found: Volume,   // what the meters show
+  billed: Volume,  // what's left of that once it has been cut to fit the main meter
+}
+
+pub data Division { apartments: List<Apartment>, pools: List<Pool> }
+
+pub spec fn billed_liters(pools: [Pool]) -> Int { pools.sum(pool => pool.billed.units) }
+
+spec fn found_liters(pools: [Pool]) -> Int { pools.sum(pool => pool.found.units) }
+
+pub fn divide(root: Node) -> Division {
+  claim billed_liters(result.pools) == root.measured.units
+  claim every pool in result.pools { pool.billed <= pool.found }
+
+  // Nothing is cut unless the main meter measured less than its children.
+  claim if root.measured >= root.below {
+    every pool in result.pools { pool.billed == pool.found }
+  }
+
+  var found = Found {}
+  found.add(root, Span { start: 0, end: 0 })
+
+  // Water that a meter saw has the first call on the main meter's use.
+  metered = cut_to_fit(found.metered, root.measured)
+  unexplained = cut_to_fit(found.unexplained, root.measured - metered.sum(pool => pool.billed))
+  Division { apartments: found.apartments, pools: metered + unexplained }
+}
+
+type Found {
+  apartments: List<Apartment> = [],
+  metered: List<Pool> = [],
+  unexplained: List<Pool> = [],
+}
+
+spec fn Found.liters(self) -> Int { found_liters(@metered) + found_liters(@unexplained) }
+
+// A meter with no apartments below it, such as a garden tap, serves those that its parent serves.
+fn Found.add(edit self, node: Node, parent_serves: Span) {
+  claim @liters() == (old self).liters() + node.consumption().units
+
+  start = @apartments.size
+  served = if node.apartment_count > 0 {
+    Span { start, end: start + node.apartment_count }
+  } else {
+    parent_serves
+  }
+
+  if node.kind == :apartment {
+    @apartments.push(Apartment {
+      line: node.line,
+      name: node.name,
+      area: node.area,
+      entries: node.entries,
+      used: node.measured,
+    })
+  }
+
+  // An apartment's own pool serves it alone, so an equal share of that is the whole.
+  source = source_of(node)
+  pool = Pool {
+    meter: node.name,
+    source,
+    rule: if source == :own_use { :equally } else { node.policy.rule },
+    served,
+    found: node.unaccounted(),
+    billed: 0,
+  }
+
+  if source == :unexplained { @unexplained.push(pool) } else { @metered.push(pool) }
+  for at, child in node.children {
+    invariant @liters()
+      == (old self).liters()
+        + node.unaccounted().units
+        + node.children[..at].sum(done => done.consumption().units)
+
+    @add(child, served)
+  }
+}
+
+fn source_of(node: Node) -> Source {
+  match node.kind {
+    :apartment => :own_use
+    :meter => if node.children.is_empty() { :common_use } else { :unexplained }
+  }
+}
+
+// Bills the pools in full if they fit in the limit, and otherwise in proportion.
+fn cut_to_fit(pools: [Pool], limit: Volume) -> List<Pool> {
+  claim billed_liters(result) == min(found_liters(pools), limit.units)
+  claim every pool in result { pool.billed <= pool.found }
+  claim if found_liters(pools) <= limit.units {
+    every pool in result { pool.billed == pool.found }
+  }
+
+  if pools.sum(pool => pool.found) <= limit {
+    return pools.map(pool => Pool { ..pool, billed: pool.found })
+  }
+
+  parts = CubicMeters(limit).split_by_weights(pools.map(pool => pool.found.units))
+    else panic("pools that are over the limit hold some water")
+  List.filled_by(pools.size, at => Pool { ..pools[at], billed: parts[at] })
+}
