@@ -1,0 +1,104 @@
+// Shares each pool of water among the apartments that it serves, or leaves it to the owner.
+import ./amounts { CubicMeters, Volume }
+import ./balance { Node }
+import ./mistake { Mistake }
+import ./pools { Apartment, Pool }
+
+pub data Charge { pool: Frozen<Pool>, share: Volume }
+pub data Statement { apartment: Apartment, charges: List<Charge> }
+
+pub type Bill {
+  pub readonly main_use: Volume,
+  pub readonly statements: List<Statement>,
+  pub readonly owner: List<Charge>,
+}
+  claim statement_liters(@statements) + charge_liters(@owner) == @main_use.units
+
+spec fn charge_liters(charges: [Charge]) -> Int { charges.sum(charge => charge.share.units) }
+
+spec fn statement_liters(statements: [Statement]) -> Int {
+  statements.sum(statement => charge_liters(statement.charges))
+}
+
+// Each charge on a statement is a part of a pool that serves that apartment.
+spec fn has_only_due_charges(statements: [Statement]) -> Bool {
+  every at, statement in statements {
+    every charge in statement.charges {
+      charge.pool.served.start <= at < charge.pool.served.end
+        and charge.pool.rule != :owner
+        and 0 <= charge.share <= charge.pool.found
+    }
+  }
+}
+
+pub fn bill(root: Node) -> Bill {
+  claim if succeeds { result.main_use == root.measured }
+  claim if succeeds { has_only_due_charges(result.statements) }
+
+  division = pools.divide(root)
+  var statements = division.apartments.map(apartment => Statement { apartment, charges: [] })
+  var owner = List<Charge>()
+  for done, pool in division.pools {
+    invariant statement_liters(statements) + charge_liters(owner)
+      == pools.billed_liters(division.pools[..done])
+    invariant has_only_due_charges(statements)
+
+    served = division.apartments[pool.served.start..pool.served.end]
+    if split(pool, served) is some(shares) {
+      add_charges(edit statements, Frozen.of(pool), shares)
+    } else {
+      owner.push(Charge { pool: Frozen.of(pool), share: pool.billed })
+    }
+  }
+
+  Bill { main_use: root.measured, statements, owner }
+}
+
+spec fn are_due(pool: Pool, shares: [CubicMeters]) -> Bool {
+  pool.rule != :owner
+    and shares.size == pool.served.end - pool.served.start
+    and every share in shares { 0 <= share <= pool.found }
+}
+
+fn add_charges(edit statements: List<Statement>, pool: Frozen<Pool>, shares: [CubicMeters]) {
+  claim statement_liters(statements)
+    == statement_liters(old statements) + shares.sum(share => share.units)
+  claim if has_only_due_charges(old statements) and are_due(pool, shares) {
+    has_only_due_charges(statements)
+  }
+
+  for offset, share in shares {
+    invariant statement_liters(statements)
+      == statement_liters(old statements) + shares[..offset].sum(done => done.units)
+    invariant if has_only_due_charges(old statements) and are_due(pool, shares) {
+      has_only_due_charges(statements)
+    }
+
+    statements[pool.served.start + offset].charges.push(Charge { pool, share })
+  }
+}
+
+// Returns none if the rule gives no apartment any weight, which leaves the water to the owner.
+fn split(pool: Pool, served: [Apartment]) -> List<CubicMeters>? {
+  claim if succeeds and result is some(shares) {
+    shares.size == served.size
+      and shares.sum(share => share.units) == pool.billed.units
+      and pool.rule != :owner
+      and every share in shares { 0 <= share <= pool.billed }
+  }
+
+  weights = served.map(apartment => weight(pool, apartment))
+  CubicMeters(pool.billed).split_by_weights(weights)
+}
+
+fn weight(pool: Pool, apartment: Apartment) -> Int {
+  match pool.rule {
+    :equally => 1
+    :by_use => apartment.used.units
+    :by_area => apartment.area?.units else fail Mistake {
+      line: apartment.line,
+      message: "{apartment.name} needs an area, since {pool.meter} is shared by area",
+    }
+    :owner => 0
+  }
+}
