@@ -4,8 +4,8 @@ import io
 import system
 import ./report
 
-// Reads an outline of a building's water meters, from FILE or standard input, and prints the tree
-// of meters with its losses.
+// Reads an outline of a building's water meters, from FILE or standard input. Prints the tree of
+// meters with its losses, and a statement for each apartment and for the owner.
 data Options { file: cli.FileOrDash? }
 
 Options is cli.Cli { file as "FILE" }

@@ -32,6 +32,22 @@ test "the report covers the main meter's first reading to its last" with scenari
     Main         50.000    47.000        3.000  !! suspicious loss: 6%, tolerance 5%
     └─ Flat 1    47.000
 
+    Billed to  Own use  Common use  Unexplained   Total
+    Flat 1      47.000       0.000        3.000  50.000
+    The owner    0.000       0.000        0.000   0.000
+    In all      47.000       0.000        3.000  50.000
+
+    Statement for Flat 1, area 50
+      2026-01-01 read 5.000
+      2026-02-01 read 23.000, replaced by a meter at 1.000
+      2026-03-01 read 30.000
+      Own use                                               47.000
+      Unexplained at Main: 3.000, shared by area             3.000
+      Total                                                 50.000
+
+    Statement for the owner
+      Total  0.000
+
     """
   with_tool(() => {
     expect run_command("in") == CommandResult { stdout: expected }

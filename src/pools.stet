@@ -20,6 +20,8 @@ pub data Pool {
   billed: Volume,  // what's left of that once it has been cut to fit the main meter
 }
 
+pub fn Pool.is_cut(self) -> Bool { @billed < @found }
+
 pub data Division { apartments: List<Apartment>, pools: List<Pool> }
 
 pub spec fn billed_liters(pools: [Pool]) -> Int { pools.sum(pool => pool.billed.units) }

@@ -1,17 +1,26 @@
 // Turns an outline into the whole report. Nothing here or below uses a port.
 import ./annotated_tree
 import ./balance
+import ./billing
 import ./mistake { Mistake }
 import ./outline { Block }
 import ./readings { Period }
+import ./statements
 
 pub fn write(input: [u8]) -> Text {
   block = outline.parse(decode(input))
   period = billing_period(block)
   root = balance.measure(block, period)
-  ["Water from {period.from} to {period.to}, in cubic meters\n", annotated_tree.draw(root)].join(
-    "\n"
-  )
+  bill = billing.bill(root)
+  var sections: List<Text> = [
+    "Water from {period.from} to {period.to}, in cubic meters\n",
+    annotated_tree.draw(root),
+    statements.summary(bill),
+  ]
+
+  for statement in bill.statements { sections.push(statements.for_apartment(statement)) }
+  sections.push(statements.for_owner(bill.owner))
+  sections.join("\n")
 }
 
 fn decode(input: [u8]) -> Str {

@@ -1,0 +1,111 @@
+// Writes a bill as a summary, and as a statement for each apartment and for the owner.
+import unicode
+import ./amounts { CubicMeters }
+import ./billing { Bill, Charge }
+import ./pools { Pool, Source }
+import ./readings { Entry }
+import ./syntax { Rule }
+
+pub fn summary(bill: Bill) -> Text {
+  var rows: List<List<Text>> = [["Billed to", "Own use", "Common use", "Unexplained", "Total"]]
+  var everyone = Totals {}
+  for statement in bill.statements {
+    rows.push(Totals.of(statement.charges).row(statement.apartment.name))
+    everyone.add(statement.charges)
+  }
+
+  everyone.add(bill.owner)
+  rows.push(Totals.of(bill.owner).row("The owner"))
+  rows.push(everyone.row("In all"))
+  unicode.format_table(rows, [:left, :right, :right, :right, :right])
+}
+
+type Totals { own_use: CubicMeters = 0, common_use: CubicMeters = 0, unexplained: CubicMeters = 0 }
+
+spec fn Totals.liters(self) -> Int { @own_use.units + @common_use.units + @unexplained.units }
+
+fn Totals.of(charges: [Charge]) -> Totals {
+  var totals = Totals {}
+  totals.add(charges)
+  totals
+}
+
+fn Totals.add(edit self, charges: [Charge]) {
+  claim @liters() == (old self).liters() + charges.sum(charge => charge.share.units)
+
+  for charge in charges {
+    match charge.pool.source {
+      :own_use => @own_use += charge.share
+      :common_use => @common_use += charge.share
+      :unexplained => @unexplained += charge.share
+    }
+  }
+}
+
+fn Totals.all(self) -> CubicMeters { @own_use + @common_use + @unexplained }
+
+fn Totals.row(self, name: Str) -> List<Text> {
+  [name, "{@own_use}", "{@common_use}", "{@unexplained}", "{@all()}"]
+}
+
+pub fn for_apartment(statement: billing.Statement) -> Text {
+  apartment = statement.apartment
+  area = if apartment.area is some(size) {
+    ", area {size.text().without_trailing_zeros()}"
+  } else {
+    ""
+  }
+
+  heading = "Statement for {apartment.name}{area}"
+  page(heading, apartment.entries, statement.charges, pool => rule_phrase(pool.rule))
+}
+
+pub fn for_owner(charges: [Charge]) -> Text {
+  page("Statement for the owner", [], charges, pool => {
+    if pool.rule == :owner { rule_phrase(pool.rule) } else { "with no apartment to share it" }
+  })
+}
+
+table rule_phrase(rule: Rule) -> Text {
+  :equally => "shared equally"
+  :by_use  => "shared by use"
+  :by_area => "shared by area"
+  :owner   => "left to the owner"
+}
+
+// `reason` says why a part of a shared pool is on this statement.
+fn page(heading: Str, entries: [Entry], charges: [Charge], reason: fn(Pool) -> Text) -> Text {
+  var rows: List<List<Text>> = entries.map(entry => ["  {describe_entry(entry)}"])
+  for source in Source.all {
+    for charge in charges {
+      pool = charge.pool
+      if pool.source != source or (source != :own_use and pool.found == 0) { continue }
+      rows.push(["  {describe_pool(pool, reason(pool))}", "{charge.share}"])
+    }
+  }
+
+  rows.push(["  Total", "{Totals.of(charges).all()}"])
+
+  // The heading is a table of its own, which makes its name safe to print like the others.
+  var text = unicode.format_table([[heading]], []) + unicode.format_table(rows, [:left, :right])
+  if charges.any(charge => charge.pool.is_cut()) {
+    text.add("  Amounts were cut because the main meter measured less than its children.\n")
+  }
+
+  text
+}
+
+fn describe_pool(pool: Pool, reason: Str) -> Text {
+  amount = if pool.is_cut() { "{pool.found} cut to {pool.billed}" } else { "{pool.found}" }
+  match pool.source {
+    :own_use => if pool.is_cut() { "Own use: {amount}" } else { "Own use" }
+    :common_use => "Common use at {pool.meter}: {amount}, {reason}"
+    :unexplained => "Unexplained at {pool.meter}: {amount}, {reason}"
+  }
+}
+
+fn describe_entry(entry: Entry) -> Text {
+  rollover = if entry.rollover is some(digits) { " after a {digits}-digit rollover" } else { "" }
+  replacement = if entry.new_meter is some(start) { ", replaced by a meter at {start}" } else { "" }
+  "{entry.date} read {entry.dial}{rollover}{replacement}"
+}
