@@ -2,13 +2,22 @@
 import cli
 import io
 import system
+import time
 import ./report
 
 // Reads an outline of a building's water meters, from FILE or standard input. Prints the tree of
 // meters with its losses, and a statement for each apartment and for the owner.
-data Options { file: cli.FileOrDash? }
+data Options {
+  file: cli.FileOrDash?,
+  from: time.Date?,  // start at this day's readings, and not at the main meter's first
+  to: time.Date?,    // end at this day's readings, and not at the main meter's last
+} where is_in_order(from, to), "--from has to be before --to"
 
-Options is cli.Cli { file as "FILE" }
+Options is cli.Cli { file as "FILE", from as "--from DATE", to as "--to DATE" }
+
+fn is_in_order(from: time.Date?, to: time.Date?) -> Bool {
+  if from is some(start) and to is some(end) { start < end } else { true }
+}
 
 fn read_input(file: cli.FileOrDash?) -> List<u8> {
   reader = io.reader_or_stdin(file?.path())
@@ -23,7 +32,10 @@ fn report_error(exit_code: u8, message: Str) -> u8 {
 fn main() -> u8 {
   options = cli.read<Options>("meter-tree") catch e { return cli.report(e) }
   input = read_input(options.file) catch e { return report_error(2, "{e}") }
-  output = report.write(input) catch e { return report_error(1, "line {e.line}: {e.message}") }
+  output = report.write(input, options.from, options.to) catch e {
+    return report_error(1, "line {e.line}: {e.message}")
+  }
+
   io.with_stdout(add => add(output)) catch e {
     return report_error(3, "the output is incomplete: {e}")
   }

@@ -55,6 +55,35 @@ test "the report covers the main meter's first reading to its last" with scenari
   })
 }
 
+test "--from and --to choose the period" with scenarios {
+  with_tool(() => {
+    january = run_command("in --to 2026-02-01").stdout
+    expect january.starts_with("Water from 2026-01-01 to 2026-02-01,")
+    expect january.contains("In all      18.000       0.000        2.000  20.000\n")
+
+    february = run_command("in --from 2026-02-01").stdout
+    expect february.starts_with("Water from 2026-02-01 to 2026-03-01,")
+    expect february.contains("In all      29.000       0.000        1.000  30.000\n")
+    expect not february.contains("2026-01-01")
+    expect run_command("in --from 2026-02-01 --to 2026-03-01").stdout == february
+  })
+}
+
+test "a period without readings at both ends is refused" with scenarios {
+  with_tool(() => {
+    expect run_command("in --from 2026-01-15")
+      == refused(1, "line 1: Main has no reading on 2026-01-15")
+    expect run_command("in --from 2026-03-01")
+      == refused(1, "line 1: Main has no reading after 2026-03-01")
+    expect run_command("in --to 2026-01-01")
+      == refused(1, "line 1: Main has no reading before 2026-01-01")
+
+    empty = run_command("in --from 2026-02-01 --to 2026-02-01")
+    expect empty.exit_code == 2 and empty.stderr.contains("--from has to be before --to")
+    expect run_command("in --from March").exit_code == 2
+  })
+}
+
 test "a mistake in the outline gives its line, and no report" with scenarios {
   with_tool(() => {
     expect run_command("", input: house.replace(" rollover 3 digits", "")) == refused(

@@ -1,4 +1,5 @@
 // Turns an outline into the whole report. Nothing here or below uses a port.
+import time
 import ./annotated_tree
 import ./balance
 import ./billing
@@ -7,9 +8,10 @@ import ./outline { Block }
 import ./readings { Period }
 import ./statements
 
-pub fn write(input: [u8]) -> Text {
+// A date that's left out is that of the main meter's first or last reading.
+pub fn write(input: [u8], from: time.Date? = none, to: time.Date? = none) -> Text {
   block = outline.parse(decode(input))
-  period = billing_period(block)
+  period = billing_period(block, from, to)
   root = balance.measure(block, period)
   bill = billing.bill(root)
   var sections: List<Text> = [
@@ -31,11 +33,18 @@ fn decode(input: [u8]) -> Str {
   }
 }
 
-fn billing_period(root: Block) -> Period {
+fn billing_period(root: Block, from: time.Date?, to: time.Date?) -> Period {
   points = root.history.points
   if points.size < 2 {
     fail Mistake { line: root.line, message: "{root.name} needs at least two readings" }
   }
 
-  Period { from: points[0].entry.date, to: points[points.size - 1].entry.date }
+  start = from else points[0].entry.date
+  end = to else points[points.size - 1].entry.date
+  if start >= end {
+    side = if to is none { "after {start}" } else { "before {end}" }
+    fail Mistake { line: root.line, message: "{root.name} has no reading {side}" }
+  }
+
+  Period { from: start, to: end }
 }
