@@ -1,0 +1,47 @@
+#!/bin/sh
+# Runs very wide, very deep and very long outlines through the built program, $PROGRAM.
+set -eu
+
+# Checks the summary's last row, without its padding.
+expect_totals() {
+  "$PROGRAM" "$1" > out
+  totals=$(grep '^In all' out | tr -s ' ')
+  [ "$totals" = "In all $2" ] || { echo "$1: expected '$2', but got '$totals'"; exit 1; }
+}
+
+block='function block(indent, heading, used) {
+  print indent heading
+  print indent " reading 2026-01-01 0"
+  print indent " reading 2026-02-01 " used
+}'
+
+# 100,000 apartments on 1,000 risers.
+awk "$block"' BEGIN {
+  block("", "meter Main", 310777); print " share by use"
+  block(" ", "meter Garden", 500)
+  for (riser = 0; riser < 1000; riser++) {
+    block(" ", "meter Riser " riser, 310)
+    for (flat = 0; flat < 100; flat++) block("  ", "apartment " riser "-" flat, 1 + flat % 5)
+  }
+}' > wide
+expect_totals wide '300000.000 500.000 10277.000 310777.000'
+
+# 2,000 meters, each under the one before.
+awk "$block"' BEGIN {
+  for (level = 0; level < 2000; level++) {
+    block(indent, "meter " level, 2001 - level); print indent " share equally"
+    indent = indent " "
+  }
+  block(indent, "apartment Flat", 1)
+}' > deep
+expect_totals deep '1.000 0.000 2000.000 2001.000'
+
+# A reading in every month of 9,000 years, on a dial that keeps rolling over.
+awk 'BEGIN {
+  print "meter Main"
+  for (month = 0; month < 108000; month++) {
+    mark = month > 0 && month % 100 == 0 ? " rollover 2 digits" : ""
+    printf " reading %d-%02d-01 %d%s\n", 1000 + int(month / 12), 1 + month % 12, month % 100, mark
+  }
+}' > long
+expect_totals long '0.000 107999.000 0.000 107999.000'
