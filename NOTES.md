@@ -22,3 +22,21 @@
 5. Nobody is billed for more water than a meter accounts for, and I don't pay for a loss on a riser
    that serves only other apartments.
 6. An outline with a mistake in it gives no bills, and I'm told which line to mend.
+
+## Other rules
+- A meter's entries are in date order, with at most one on a day. A replacement counts as that day's
+  reading.
+- A rollover mark is refused if the reading isn't lower than the one before, or if that one doesn't
+  fit in the digits given. On a meter's first entry the mark has no effect, so old entries can be
+  deleted.
+- A mistake outside the chosen period is still refused. Only the first mistake found is reported.
+- No two meters or apartments may have the same name, even in a different case.
+- The lines directly in a block have the same indentation, of spaces or tabs, and come in any order
+  apart from their dates.
+- A setting is refused if it's given twice in a block, or on the wrong kind of block.
+- Sharing by area needs the area of every apartment that's served, even if there's nothing to share.
+- The owner pays if the building has no apartments, or if the rule is `by use` and none of those
+  served used any water.
+- When remainders tie, the spare liter goes to whichever comes first in the outline.
+- A statement leaves out a common meter or a riser that had nothing to share.
+- A reading or a total that's too large to hold, at about 9 × 10^15 cubic meters, is refused.
