@@ -24,7 +24,11 @@ pub type Node {
 
 // The water that passed this point, as far as the meters show. A meter that's stuck counts as what
 // its children used, or its parent would take their water for a loss and bill it again.
-pub fn Node.consumption(self) -> Volume { max(@measured, @below) }
+pub fn Node.consumption(self) -> Volume {
+  claim result == if @measured < @below { @below } else { @measured }
+
+  max(@measured, @below)
+}
 
 // The water that no child accounts for. For a meter with no children, that's all of it.
 pub fn Node.unaccounted(self) -> Volume { @consumption() - @below }

@@ -14,7 +14,11 @@ pub data Entry {
 }
 
 // The reading that the next entry counts from.
-pub fn Entry.resumes_at(self) -> Volume { @new_meter else @dial }
+pub fn Entry.resumes_at(self) -> Volume {
+  claim if @new_meter is some(start) { result == start } else { result == @dial }
+
+  @new_meter else @dial
+}
 
 pub type Refusal =
   | not_later(time.Date)
