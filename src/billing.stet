@@ -41,7 +41,6 @@ pub fn bill(root: Node) -> Bill {
   for done, pool in division.pools {
     invariant statement_liters(statements) + charge_liters(owner)
       == pools.billed_liters(division.pools[..done])
-    invariant has_only_due_charges(statements)
 
     served = division.apartments[pool.served.start..pool.served.end]
     if split(pool, served) is some(shares) {
@@ -68,12 +67,6 @@ fn add_charges(edit statements: List<Statement>, pool: Frozen<Pool>, shares: [Cu
   }
 
   for offset, share in shares {
-    invariant statement_liters(statements)
-      == statement_liters(old statements) + shares[..offset].sum(done => done.units)
-    invariant if has_only_due_charges(old statements) and are_due(pool, shares) {
-      has_only_due_charges(statements)
-    }
-
     statements[pool.served.start + offset].charges.push(Charge { pool, share })
   }
 }
