@@ -20,6 +20,20 @@ test "a loss is suspicious only above the tolerance" {
   expect building("meter M = 5\n  tolerance 100%\n  apartment 1 = 0").flag() is none
 }
 
+test "the fraction of a tolerance counts, whether it's given or inherited" {
+  root = building("""
+    meter Main = 100
+      tolerance 7.25%
+      meter A = 100
+        apartment 1 = 92.75
+      meter B = 100
+        apartment 2 = 92.749
+    """)
+  expect root.children[0].flag() is none
+  expect root.children[1].flag() == :suspicious_loss(7.251)
+  expect building("meter M = 100\n  tolerance 7.5%\n  apartment 1 = 92.5").flag() is none
+}
+
 test "a stuck riser is flagged, and doesn't look like a loss at the main meter" {
   root = building("meter M = 50\n  meter A = 0\n    apartment 1 = 50")
   expect root.children[0].flag() == :less_than_children(50)

@@ -18,6 +18,12 @@ test "each rule for sharing" {
   expect totals("meter M = 60\n{two_flats}") == "10.000 40.000 10.000"
 }
 
+test "the fraction of an area or of a use counts in sharing" {
+  flats = "  apartment 1 = 0.25\n    area 71.5\n  apartment 2 = 1.75\n    area 28.49"
+  expect totals("meter M = 101.99\n  share by area\n{flats}") == "71.750 30.240 0.000"
+  expect totals("meter M = 10\n  share by use\n{flats}") == "1.250 8.750 0.000"
+}
+
 test "liters that don't divide evenly go to the earlier apartments" {
   flats = "  apartment 1 = 0\n  apartment 2 = 0\n  apartment 3 = 0"
   expect totals("meter M = 0.2\n  share equally\n{flats}") == "0.067 0.067 0.066 0.000"

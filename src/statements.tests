@@ -38,6 +38,27 @@ test "a statement says where each share comes from, and leaves out empty pools" 
     """
 }
 
+test "a statement shows each rollover with its digits, and each replacement" {
+  bill = billing.bill(building("""
+    meter Main = 30
+      apartment Flat
+        reading 2026-01-01 9990
+        reading 2026-01-10 2.5 rollover 4 digits
+        replaced 2026-01-20 old 5 new 95
+        replaced 2026-02-01 old 10 rollover 2 digits new 0.25
+    """))
+  expect for_apartment(bill.statements[0]) == """
+    Statement for Flat
+      2026-01-01 read 9990.000
+      2026-01-10 read 2.500 after a 4-digit rollover
+      2026-01-20 read 5.000, replaced by a meter at 95.000
+      2026-02-01 read 10.000 after a 2-digit rollover, replaced by a meter at 0.250
+      Own use                                                                        30.000
+      Total                                                                          30.000
+
+    """
+}
+
 test "a statement shows what was cut to fit the main meter" {
   expect for_apartment(house(20).statements[0]) == """
     Statement for Flat 1

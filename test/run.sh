@@ -29,6 +29,14 @@ END
 expect_exit 0 "$PROGRAM" in
 expect_text out 'suspicious loss: 50%'
 
+# The report is lost if standard output is closed, or is on a full disk.
+expect_exit 3 sh -c '"$PROGRAM" in >&-'
+expect_text err 'the output is incomplete'
+if [ -c /dev/full ]; then
+  expect_exit 3 sh -c '"$PROGRAM" in > /dev/full'
+  expect_text err 'the output is incomplete'
+fi
+
 echo '    reading 2026-03-01 4' >> in
 expect_exit 1 "$PROGRAM" < in
 expect_text err 'line 7: the reading is lower'
