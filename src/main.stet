@@ -30,6 +30,17 @@ fn report_error(exit_code: u8, message: Str) -> u8 {
 }
 
 fn main() -> u8 {
+  // An outline with a mistake gives no bills, and a report that was lost never counts as a success.
+  claim before io.with_stdout(_) { report.write returned _ }
+  claim if read_input failed _ { result == 2 }
+  claim if report.write failed _ { result == 1 }
+  claim if io.with_stdout failed _ { result == 3 }
+  claim if result == 0 {
+    after report.write(_, _, _) returned _ { io.with_stdout returned _ }
+  }
+
+  claim never uses Stdout except [io.with_stdout, cli.read, cli.report]
+
   options = cli.read<Options>("meter-tree") catch e { return cli.report(e) }
   input = read_input(options.file) catch e { return report_error(2, "{e}") }
   output = report.write(input, options.from, options.to) catch e {
