@@ -3,7 +3,23 @@
 
 type Sharing = equally | use | area | owner
 type Change = Int where -30 <= it <= 3000
-type Small = Int where 1 <= it <= 100
+type AreaHundredths = Int where 1 <= it <= 10_000
+type PercentHundredths = Int where 0 <= it <= 10_000
+type Liters = Int where 0 <= it <= 3000
+type DialDigits = Int where 1 <= it <= 15
+
+// A dial is placed by how many liters it's short of passing zero, so that rollovers are common.
+data Visit { flow: Liters, new_dial_short_by: Liters? }
+
+// The period is always February. A meter may also be visited before it, during it and after it.
+data Dial {
+  digits: DialDigits,
+  short_by: Liters,
+  january: Visit?,
+  mid_february: Visit?,
+  closing_dial_short_by: Liters?,
+  march: Visit?,
+}
 
 data Plan {
   climb: Bool?,  // Go under the meter before (none), its parent (false) or the main meter (true).
@@ -11,8 +27,9 @@ data Plan {
   change: Change,                // how much more it measured than its children
   is_stuck: (Bool, Bool, Bool),  // If all are true, it measured nothing.
   sharing: Sharing?,
-  tolerance: Small?,
-  area: Small,
+  tolerance: PercentHundredths?,
+  area: AreaHundredths,
+  dial: Dial,
 }
 
 data Meter { plan: Plan, parent: Int?, is_flat: Bool, measured: Int = 0 }
@@ -61,20 +78,81 @@ fn Model.below(self, at: Int) -> Int {
 
 fn cubic(liters: Int) -> Text { "{liters / 1000}.{(liters % 1000).zero_pad(3)}" }
 
+fn two_places(hundredths: Int) -> Text {
+  fraction = ".{(hundredths % 100).zero_pad(2)}"
+  "{hundredths / 100}{fraction.trim_suffix("0").trim_suffix(".0")}"
+}
+
+// A reading or a replacement, as the outline has it and as a statement prints it.
+data Record { written: Text, printed: Text }
+
+// Each visit after the meter's first reading, with its date and the liters since the one before.
+fn Meter.visits(self) -> List<(Text, Int, Liters?)> {
+  dial = @plan.dial
+  var visits = List<(Text, Int, Liters?)>(), left = @measured
+  if dial.january is some(visit) {
+    visits.push(("2026-02-01", visit.flow, visit.new_dial_short_by))
+  }
+
+  if dial.mid_february is some(visit) {
+    flow = min(visit.flow, left)
+    visits.push(("2026-02-15", flow, visit.new_dial_short_by))
+    left -= flow
+  }
+
+  visits.push(("2026-03-01", left, dial.closing_dial_short_by))
+  if dial.march is some(visit) {
+    visits.push(("2026-04-01", visit.flow, visit.new_dial_short_by))
+  }
+
+  visits
+}
+
+// Turns the dial by the water that flows, and writes down what it shows at each visit.
+fn Meter.records(self) -> List<Record> {
+  // A dial that went all the way round between two visits couldn't show that.
+  var digits: Int = @plan.dial.digits
+  while 1000 * Int(10).pow(digits) <= @measured { digits += 1 }
+  turn = 1000 * Int(10).pow(digits)
+
+  var shown = (turn - @plan.dial.short_by) % turn
+  first_date = if @plan.dial.january is none { "2026-02-01" } else { "2026-01-01" }
+  var records: List<Record> = [record(first_date, shown, none, none)]
+  for (date, flow, short_by) in @visits() {
+    reading = (shown + flow) % turn
+    new_dial = short_by.map(liters => (turn - liters) % turn)
+    records.push(record(date, reading, if shown + flow >= turn { digits } else { none }, new_dial))
+    shown = new_dial else reading
+  }
+
+  records
+}
+
+fn record(date: Str, reading: Int, rollover: Int?, new_dial: Int?) -> Record {
+  var written = cubic(reading), printed = "{date} read {cubic(reading)}"
+  if rollover is some(digits) {
+    written.add(" rollover {digits} digits")
+    printed.add(" after a {digits}-digit rollover")
+  }
+
+  start = new_dial else return Record { written: "reading {date} {written}", printed }
+  Record {
+    written: "replaced {date} old {written} new {cubic(start)}",
+    printed: "{printed}, replaced by a meter at {cubic(start)}",
+  }
+}
+
 fn Model.outline(self) -> Text {
   var text = ""
   for at, meter in @meters {
     indent = "  ".repeat(@path(at).size - 1)
-    var lines: List<Text> = [
-      "reading 2026-01-01 7",
-      "reading 2026-02-01 {cubic(7000 + meter.measured)}",
-    ]
+    var lines: List<Text> = meter.records().map(each => each.written)
     if meter.is_flat {
       text.add("{indent}apartment m{at}\n")
-      lines.push("area {meter.plan.area}")
+      lines.push("area {two_places(meter.plan.area)}")
     } else {
       text.add("{indent}meter m{at}\n")
-      if meter.plan.tolerance is some(percent) { lines.push("tolerance {percent}%") }
+      if meter.plan.tolerance is some(percent) { lines.push("tolerance {two_places(percent)}%") }
       match meter.plan.sharing {
         some(:equally) => lines.push("share equally")
         some(:use) => lines.push("share by use")
@@ -163,20 +241,56 @@ fn rows(section: Str) -> List<Text> {
   section.lines()[1..].map(line => line.words().list().join(" "))
 }
 
+// The report on February, in sections. A date is given only if the main meter's readings go past
+// it.
+fn Model.report(self) -> List<Text> {
+  dial = @meters[0].plan.dial
+  from = if dial.january is none { none } else { time.Date.of(2026, 2, 1) }
+  to = if dial.march is none { none } else { time.Date.of(2026, 3, 1) }
+  write(@outline(), from, to).split_text("\n\n").map(section => "{section}")
+}
+
+// A meter's row in the tree, without its branches.
+fn Model.tree_row(self, at: Int) -> Text {
+  measured = @meters[at].measured
+  if @meters[at].is_flat { return "m{at} {cubic(measured)}" }
+  if @is_leaf(at) { return "m{at} {cubic(measured)} common use" }
+
+  loss = measured - @below(at)
+  row = "m{at} {cubic(measured)} {cubic(@below(at))} {cubic(max(loss, 0))}"
+  if loss < 0 {
+    return "{row} !! measured {cubic(-loss)} less than its children"
+  }
+
+  tolerance = @path(at).filter_map(above => @meters[above].plan.tolerance).first() else 1000
+  if loss * 10_000 <= tolerance * measured { return row }
+  lost = (loss * 10_000).ceil_div(measured)
+  "{row} !! suspicious loss: {two_places(lost)}%, tolerance {two_places(tolerance)}%"
+}
+
 test "the printed shares and flags match the model" (first: Plan, others: List<Plan>) {
   model = Model.of(first, others)
-  sections = write(model.outline()).split_text("\n\n").list()
+  sections = model.report()
+  expect sections[0] == "Water from 2026-02-01 to 2026-03-01, in cubic meters"
+  expect rows(sections[1]).map(row => "{row[row.find_or_end('m')..]}")
+    == model.positions().map(at => model.tree_row(at))
   expect rows(sections[2]) == model.summary()
+}
 
-  for at, row in rows(sections[1]) {
-    measured = model.meters[at].measured
-    loss = measured - model.below(at)
-    tolerance =
-      model.path(at).filter_map(above => model.meters[above].plan.tolerance).first() else 10
-    expect row.contains("m{at} {cubic(measured)}")
-    expect row.contains("!! measured") == (loss < 0)
-    expect row.contains("!! suspicious")
-      == (not model.is_leaf(at) and loss * 100 > tolerance * measured)
+test "each statement shows its apartment's area, and its readings in the period" (
+  first: Plan,
+  others: List<Plan>,
+) {
+  model = Model.of(first, others)
+  sections = model.report()
+  flats = model.positions().filter(at => model.meters[at].is_flat)
+  expect sections.size == 3 + flats.size + 1
+  for index, at in flats {
+    page = sections[3 + index]
+    flat = model.meters[at]
+    expect page.starts_with("Statement for m{at}, area {two_places(flat.plan.area)}\n")
+    expect rows(page).filter(row => row.starts_with("2026"))
+      == flat.records().map(each => "{each.printed}").filter(row => "2026-02" < row < "2026-04")
   }
 }
 
@@ -191,7 +305,7 @@ test "each statement's lines add up, and the statements add up to the main meter
 ) {
   model = Model.of(first, others)
   var billed = 0
-  for page in write(model.outline()).split_text("\n\n").list()[3..] {
+  for page in model.report()[3..] {
     lines = rows(page)
     total = last_figure(lines.first_where(line => line.starts_with("Total")) else panic("no total"))
     charges =
