@@ -64,3 +64,11 @@ test "an unmarked lower reading is refused at its line" {
   expect refusal("meter M\n reading 2026-01-01 9\n reading 2026-02-01 8")
     .starts_with("3: the reading is lower than the one before, 9.000;")
 }
+
+test "a rollover mark that doesn't fit is refused at its line, with the reason" {
+  start = "meter M\n reading 2026-01-01 150\n reading 2026-02-01"
+  expect refusal("{start} 150 rollover 3 digits")
+    == "3: the reading is marked as a rollover, but isn't lower than the one before, 150.000"
+  expect refusal("{start} 5 rollover 2 digits")
+    == "3: the reading before, 150.000, doesn't fit in so few digits"
+}

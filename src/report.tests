@@ -316,3 +316,46 @@ test "each statement's lines add up, and the statements add up to the main meter
 
   expect billed == model.meters[0].measured
 }
+
+// Replaces one line of the outline, and returns the line that's blamed, or none if there's a
+// report.
+fn Model.line_to_mend(self, index: Int, replacement: Str) -> Int? {
+  var lines = @outline().lines().map(line => "{line}")
+  lines[index] = replacement
+  _ = write(lines.join("\n"), time.Date.of(2026, 2, 1), time.Date.of(2026, 3, 1)) catch e {
+    return e.line
+  }
+
+  none
+}
+
+type FewPlans = List<Plan> where it.size <= 6  // Each line costs a few reports.
+
+test "a slip on any line is refused, with the line to mend" (first: Plan, others: FewPlans) {
+  model = Model.of(first, others)
+  var heading = 0
+  for index, line in model.outline().lines() {
+    number = index + 1
+    words = line.words().list()
+    expect model.line_to_mend(index, line.replace(words[0], "{words[0]}s")) == number
+    if words[0] is "meter" | "apartment" {
+      heading = number
+      if index > 0 {
+        expect model.line_to_mend(index, line.replace(words[1], "M0")) == number
+      }
+
+      continue
+    }
+
+    expect model.line_to_mend(index, "{line}\n{line}") == number + 1
+    if words.find("rollover") is some(at) {
+      unmarked = line.replace(" rollover {words[at + 1]} digits", "")
+      expect model.line_to_mend(index, unmarked) == number
+    }
+
+    // Moving a reading by a day leaves its meter unread at that end of the period.
+    if words[1] is "2026-02-01" | "2026-03-01" {
+      expect model.line_to_mend(index, line.replace("-01 ", "-02 ")) == heading
+    }
+  }
+}
