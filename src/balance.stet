@@ -60,7 +60,23 @@ spec fn Node.is_over_tolerance(self, liters: Int) -> Bool {
   @children.size > 0 and liters * 10_000 > @policy.tolerance.units * @measured.units
 }
 
+// Whether this tree has the outline's meters, each in its place, with the use that its own readings
+// show, and with its own settings or else those of the meter above it.
+pub spec fn Node.is_measure_of(self, block: Block, period: Period, inherited: Policy) -> Bool {
+  @line == block.line
+    and @kind == block.kind
+    and @name == block.name
+    and @area == block.area
+    and @policy.rule == (block.rule else inherited.rule)
+    and @policy.tolerance == (block.tolerance else inherited.tolerance)
+    and block.history.shows(period, @measured.units)
+    and @children.size == block.children.size
+    and every at, child in @children { child.is_measure_of(block.children[at], period, @policy) }
+}
+
 pub fn measure(block: Block, period: Period, inherited: Policy = Policy {}) -> Node {
+  claim if succeeds { result.is_measure_of(block, period, inherited) }
+
   usage = block.history.usage(period) catch e {
     fail Mistake { line: block.line, message: "{block.name} has no reading on {e.date}" }
   }

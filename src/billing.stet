@@ -14,6 +14,9 @@ pub type Bill {
 }
   claim statement_liters(@statements) + charge_liters(@owner) == @main_use.units
 
+// Every apartment's shares and the owner's.
+pub spec fn Bill.liters(self) -> Int { statement_liters(@statements) + charge_liters(@owner) }
+
 spec fn charge_liters(charges: [Charge]) -> Int { charges.sum(charge => charge.share.units) }
 
 spec fn statement_liters(statements: [Statement]) -> Int {

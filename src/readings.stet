@@ -137,17 +137,20 @@ fn History.position(self, date: time.Date) -> Int {
   @points.find_where(point => point.entry.date == date) else fail NotRead { date }
 }
 
-pub fn History.usage(self, period: Period) -> Usage {
-  claim succeeds == (@is_read_on(period.from) and @is_read_on(period.to))
-  claim if succeeds {
-    any first in 0..@points.size {
-      any last in first..@points.size {
-        @points[first].entry.date == period.from
-          and @points[last].entry.date == period.to
-          and result.water.units == liters_between(@points, first, last)
-      }
+// Whether the steps from the period's first day to its last add up to this many liters.
+pub spec fn History.shows(self, period: Period, liters: Int) -> Bool {
+  any first in 0..@points.size {
+    any last in first..@points.size {
+      @points[first].entry.date == period.from
+        and @points[last].entry.date == period.to
+        and liters == liters_between(@points, first, last)
     }
   }
+}
+
+pub fn History.usage(self, period: Period) -> Usage {
+  claim succeeds == (@is_read_on(period.from) and @is_read_on(period.to))
+  claim if succeeds { @shows(period, result.water.units) }
 
   first = @position(period.from)
   last = @position(period.to)

@@ -10,6 +10,13 @@ import ./statements
 
 // A date that's left out is that of the main meter's first or last reading.
 pub fn write(input: [u8], from: time.Date? = none, to: time.Date? = none) -> Text {
+  // The shares that are printed add up to what the main meter's readings show for the period.
+  claim before statements.summary(printed) {
+    last outline.parse returned main_meter
+      and last billing_period returned days
+      and main_meter.history.shows(days, printed.liters())
+  }
+
   block = outline.parse(decode(input))
   period = billing_period(block, from, to)
   root = balance.measure(block, period)
@@ -34,6 +41,11 @@ fn decode(input: [u8]) -> Str {
 }
 
 fn billing_period(root: Block, from: time.Date?, to: time.Date?) -> Period {
+  claim if succeeds {
+    result.from == (from else root.history.points.first()?.entry.date)
+      and result.to == (to else root.history.points.last()?.entry.date)
+  }
+
   points = root.history.points
   if points.size < 2 {
     fail Mistake { line: root.line, message: "{root.name} needs at least two readings" }
