@@ -7,6 +7,11 @@ pub type Hundredths = Decimal(2)
 pub type Area = Hundredths where it > 0
 pub type Percent = Hundredths where 0 <= it <= 100
 
+// Whether `part` is less than one liter from `liters` × `weight` / `all_weights`.
+pub spec fn is_in_proportion(part: Int, liters: Int, weight: Int, all_weights: Int) -> Bool {
+  (part - 1) * all_weights < liters * weight < (part + 1) * all_weights
+}
+
 // Decimal's own reader also takes signs and exponents, which on a dial can only be typing mistakes.
 fn is_plain_number(word: Str) -> Bool { word.bytes.all(byte => byte.is_digit() or byte == '.') }
 

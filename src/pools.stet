@@ -37,6 +37,13 @@ pub fn divide(root: Node) -> Division {
     every pool in result.pools { pool.billed == pool.found }
   }
 
+  // Own and common use are cut only once no unexplained water is left to cut.
+  claim if result.pools.any(pool => pool.source != :unexplained and pool.billed < pool.found) {
+    every pool in result.pools {
+      if pool.source == :unexplained { pool.billed == 0 }
+    }
+  }
+
   var found = Found {}
   found.add(root, Span { start: 0, end: 0 })
 
@@ -51,6 +58,8 @@ type Found {
   metered: List<Pool> = [],
   unexplained: List<Pool> = [],
 }
+  claim every pool in @metered { pool.source != :unexplained }
+  claim every pool in @unexplained { pool.source == :unexplained }
 
 spec fn Found.liters(self) -> Int { found_liters(@metered) + found_liters(@unexplained) }
 
@@ -106,10 +115,23 @@ fn source_of(node: Node) -> Source {
 
 // Bills the pools in full if they fit in the limit, and otherwise in proportion.
 fn cut_to_fit(pools: [Pool], limit: Volume) -> List<Pool> {
+  claim result.size == pools.size
+  claim every at, pool in result { pool == Pool { ..pools[at], billed: pool.billed } }
   claim billed_liters(result) == min(found_liters(pools), limit.units)
   claim every pool in result { pool.billed <= pool.found }
   claim if found_liters(pools) <= limit.units {
     every pool in result { pool.billed == pool.found }
+  }
+
+  claim if found_liters(pools) > limit.units {
+    every pool in result {
+      amounts.is_in_proportion(
+        pool.billed.units,
+        limit.units,
+        pool.found.units,
+        found_liters(pools),
+      )
+    }
   }
 
   if pools.sum(pool => pool.found) <= limit {
