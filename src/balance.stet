@@ -21,6 +21,10 @@ pub type Node {
   pub readonly apartment_count: Int,  // at or below this node
 }
   claim @below.units == @children.sum(child => child.consumption().units)
+  claim match @kind {
+    :apartment => @children.is_empty() and @apartment_count == 1
+    :meter => @apartment_count == @children.sum(child => child.apartment_count)
+  }
 
 // The water that passed this point, as far as the meters show. A meter that's stuck counts as what
 // its children used, or its parent would take their water for a loss and bill it again.

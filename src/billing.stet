@@ -36,6 +36,10 @@ spec fn has_only_due_charges(statements: [Statement]) -> Bool {
 
 pub fn bill(root: Node) -> Bill {
   claim if succeeds { result.main_use == root.measured }
+  claim if succeeds {
+    result.statements.map(statement => statement.apartment) == pools.apartments_under(root)
+  }
+
   claim if succeeds { has_only_due_charges(result.statements) }
 
   division = pools.divide(root)
@@ -63,6 +67,7 @@ spec fn are_due(pool: Pool, shares: [CubicMeters]) -> Bool {
 }
 
 fn add_charges(edit statements: List<Statement>, pool: Frozen<Pool>, shares: [CubicMeters]) {
+  claim statements.map(each => each.apartment) == (old statements).map(each => each.apartment)
   claim statement_liters(statements)
     == statement_liters(old statements) + shares.sum(share => share.units)
   claim if has_only_due_charges(old statements) and are_due(pool, shares) {

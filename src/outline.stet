@@ -6,16 +6,17 @@ import ./readings { History }
 import ./syntax { Kind, Line, Rule }
 
 // A meter or an apartment as it was written. A setting that it doesn't give is none.
-pub data Block {
-  line: Int,
-  kind: Kind,
-  name: Text,
-  history: History,
-  rule: Rule? = none,
-  tolerance: Percent? = none,
-  area: Area? = none,
-  children: List<Block> = [],
+pub type Block {
+  pub readonly line: Int,
+  pub readonly kind: Kind,
+  pub readonly name: Text,
+  pub readonly history: History,
+  pub readonly rule: Rule? = none,
+  pub readonly tolerance: Percent? = none,
+  pub readonly area: Area? = none,
+  pub readonly children: List<Block> = [],
 }
+  claim if @kind == :apartment { @children.is_empty() }
 
 // Returns the main meter's block.
 pub fn parse(text: Str) -> Block {

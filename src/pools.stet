@@ -6,6 +6,23 @@ import ./syntax { Rule }
 
 pub data Apartment { line: Int, name: Text, area: Area?, entries: List<Entry>, used: Volume }
 
+// The apartments at or below a node, in the outline's order.
+pub spec fn apartments_under(node: Node) -> [Apartment] {
+  if node.kind == :meter {
+    return node.children.flat_map(child => apartments_under(child))
+  }
+
+  [
+    Apartment {
+      line: node.line,
+      name: node.name,
+      area: node.area,
+      entries: node.entries,
+      used: node.measured,
+    },
+  ]
+}
+
 // A run of apartments, by their positions in the outline's order.
 pub data Span { start: Int, end: Int }
 
@@ -29,6 +46,7 @@ pub spec fn billed_liters(pools: [Pool]) -> Int { pools.sum(pool => pool.billed.
 spec fn found_liters(pools: [Pool]) -> Int { pools.sum(pool => pool.found.units) }
 
 pub fn divide(root: Node) -> Division {
+  claim result.apartments == apartments_under(root)
   claim billed_liters(result.pools) == root.measured.units
   claim every pool in result.pools { pool.billed <= pool.found }
 
@@ -66,6 +84,7 @@ spec fn Found.liters(self) -> Int { found_liters(@metered) + found_liters(@unexp
 // A meter with no apartments below it, such as a garden tap, serves those that its parent serves.
 fn Found.add(edit self, node: Node, parent_serves: Span) {
   claim @liters() == (old self).liters() + node.consumption().units
+  claim @apartments == old @apartments + apartments_under(node)
 
   start = @apartments.size
   served = if node.apartment_count > 0 {
@@ -101,6 +120,11 @@ fn Found.add(edit self, node: Node, parent_serves: Span) {
       == (old self).liters()
         + node.unaccounted().units
         + node.children[..at].sum(done => done.consumption().units)
+    invariant if node.kind == :meter {
+      @apartments == old @apartments + node.children[..at].flat_map(done => apartments_under(done))
+    } else {
+      @apartments == old @apartments + apartments_under(node)
+    }
 
     @add(child, served)
   }
