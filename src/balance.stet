@@ -21,6 +21,7 @@ pub type Node {
   pub readonly apartment_count: Int,  // at or below this node
 }
   claim @below.units == @children.sum(child => child.consumption().units)
+  claim @apartment_count >= 0
   claim match @kind {
     :apartment => @children.is_empty() and @apartment_count == 1
     :meter => @apartment_count == @children.sum(child => child.apartment_count)

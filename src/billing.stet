@@ -34,6 +34,14 @@ spec fn has_only_due_charges(statements: [Statement]) -> Bool {
   }
 }
 
+spec fn follows_the_tree(root: Node, statements: [Statement]) -> Bool {
+  every statement in statements {
+    every charge in statement.charges {
+      charge.pool.agrees_with(root, pools.apartments_under(root))
+    }
+  }
+}
+
 pub fn bill(root: Node) -> Bill {
   claim if succeeds { result.main_use == root.measured }
   claim if succeeds {
@@ -41,6 +49,17 @@ pub fn bill(root: Node) -> Bill {
   }
 
   claim if succeeds { has_only_due_charges(result.statements) }
+  claim if succeeds { follows_the_tree(root, result.statements) }
+
+  // I don't pay for a loss on a riser that serves only other apartments, or for a neighbor's own
+  // use.
+  claim if succeeds {
+    every statement in result.statements {
+      every charge in statement.charges {
+        pools.is_not_just_for_others(root, charge.pool.meter, statement.apartment)
+      }
+    }
+  }
 
   division = pools.divide(root)
   var statements = division.apartments.map(apartment => Statement { apartment, charges: [] })
@@ -48,6 +67,7 @@ pub fn bill(root: Node) -> Bill {
   for done, pool in division.pools {
     invariant statement_liters(statements) + charge_liters(owner)
       == pools.billed_liters(division.pools[..done])
+    invariant follows_the_tree(root, statements)
 
     served = division.apartments[pool.served.start..pool.served.end]
     if split(pool, served) is some(shares) {
@@ -55,6 +75,14 @@ pub fn bill(root: Node) -> Bill {
     } else {
       owner.push(Charge { pool: Frozen.of(pool), share: pool.billed })
     }
+  }
+
+  prove every at, statement in statements {
+    every charge in statement.charges {
+      pools.is_not_just_for_others(root, charge.pool.meter, statement.apartment)
+    }
+  } by {
+    pools.serves_no_outsider(root, charge.pool, at)
   }
 
   Bill { main_use: root.measured, statements, owner }
@@ -72,6 +100,13 @@ fn add_charges(edit statements: List<Statement>, pool: Frozen<Pool>, shares: [Cu
     == statement_liters(old statements) + shares.sum(share => share.units)
   claim if has_only_due_charges(old statements) and are_due(pool, shares) {
     has_only_due_charges(statements)
+  }
+
+  claim every at, statement in statements {
+    every charge in statement.charges {
+      (old statements)[at].charges.has(charge)
+        or (charge.pool == pool and shares.get(at - pool.served.start) == CubicMeters(charge.share))
+    }
   }
 
   for offset, share in shares {

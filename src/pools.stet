@@ -1,4 +1,6 @@
 // Divides the main meter's use into pools: one for each meter's water that no child accounts for.
+part proofs/pools
+
 import ./amounts { Area, CubicMeters, Volume }
 import ./balance { Node }
 import ./readings { Entry }
@@ -45,8 +47,50 @@ pub spec fn billed_liters(pools: [Pool]) -> Int { pools.sum(pool => pool.billed.
 
 spec fn found_liters(pools: [Pool]) -> Int { pools.sum(pool => pool.found.units) }
 
+// Whether a pool is this meter's: the water that its children don't account for, under its rule.
+spec fn is_pool_of(node: Node, pool: Pool) -> Bool {
+  pool.meter == node.name
+    and pool.found.units == max(node.measured.units - node.below.units, 0)
+    and match pool.source {
+      :own_use => node.kind == :apartment and pool.rule == :equally
+      :common_use =>
+        node.kind == :meter and node.children.size == 0 and pool.rule == node.policy.rule
+      :unexplained => node.children.size > 0 and pool.rule == node.policy.rule
+    }
+}
+
+// Whether a pool is this meter's, or comes from one of its branches that have no apartments.
+spec fn falls_to(node: Node, pool: Pool) -> Bool {
+  is_pool_of(node, pool)
+    or any child in node.children { child.apartment_count == 0 and falls_to(child, pool) }
+}
+
+// Whether the tree says that just these apartments share a pool. This never reads `pool.served`.
+spec fn is_shared_among(node: Node, pool: Pool, apartments: [Apartment]) -> Bool {
+  (falls_to(node, pool) and apartments == apartments_under(node)) or any child in node.children {
+    child.apartment_count > 0 and is_shared_among(child, pool, apartments)
+  }
+}
+
+spec fn Pool.unbilled(self) -> Pool { Pool { ..self, billed: 0 } }
+
+// Whether the pool is in the tree, and its span picks out the apartments that the tree says.
+pub spec fn Pool.agrees_with(self, root: Node, apartments: [Apartment]) -> Bool {
+  0 <= @served.start <= @served.end <= apartments.size
+    and is_shared_among(root, @unbilled(), apartments[@served.start..@served.end])
+}
+
+// Whether there's a way down to the meter with this name on which every meter, that one included,
+// has either this apartment under it or none at all.
+pub spec fn is_not_just_for_others(node: Node, meter: Text, apartment: Apartment) -> Bool {
+  (apartments_under(node).size == 0 or apartments_under(node).has(apartment))
+    and (node.name == meter
+      or any child in node.children { is_not_just_for_others(child, meter, apartment) })
+}
+
 pub fn divide(root: Node) -> Division {
   claim result.apartments == apartments_under(root)
+  claim every pool in result.pools { pool.agrees_with(root, result.apartments) }
   claim billed_liters(result.pools) == root.measured.units
   claim every pool in result.pools { pool.billed <= pool.found }
 
@@ -64,6 +108,9 @@ pub fn divide(root: Node) -> Division {
 
   var found = Found {}
   found.add(root, Span { start: 0, end: 0 })
+  proof apartments_are_counted(root)
+  prove every pool in found.metered { pool.agrees_with(root, found.apartments) }
+  prove every pool in found.unexplained { pool.agrees_with(root, found.apartments) }
 
   // Water that a meter saw has the first call on the main meter's use.
   metered = cut_to_fit(found.metered, root.measured)
@@ -81,10 +128,21 @@ type Found {
 
 spec fn Found.liters(self) -> Int { found_liters(@metered) + found_liters(@unexplained) }
 
+spec fn Found.has(self, pool: Pool) -> Bool { @metered.has(pool) or @unexplained.has(pool) }
+
 // A meter with no apartments below it, such as a garden tap, serves those that its parent serves.
 fn Found.add(edit self, node: Node, parent_serves: Span) {
   claim @liters() == (old self).liters() + node.consumption().units
   claim @apartments == old @apartments + apartments_under(node)
+  claim every added: Pool {
+    if @has(added) and not (old self).has(added) {
+      if node.apartment_count > 0 {
+        added.agrees_with(node, @apartments)
+      } else {
+        falls_to(node, added.unbilled()) and added.served == parent_serves
+      }
+    }
+  }
 
   start = @apartments.size
   served = if node.apartment_count > 0 {
@@ -126,8 +184,17 @@ fn Found.add(edit self, node: Node, parent_serves: Span) {
       @apartments == old @apartments + apartments_under(node)
     }
 
+    invariant every added: Pool {
+      if @has(added) and not (old self).has(added) {
+        (falls_to(node, added.unbilled()) and added.served == served)
+          or (node.apartment_count > 0 and added.agrees_with(node, @apartments))
+      }
+    }
+
     @add(child, served)
   }
+
+  proof apartments_are_counted(node)
 }
 
 fn source_of(node: Node) -> Source {
