@@ -19,6 +19,10 @@ pub spec fn Bill.liters(self) -> Int { statement_liters(@statements) + charge_li
 
 spec fn charge_liters(charges: [Charge]) -> Int { charges.sum(charge => charge.share.units) }
 
+spec fn own_liters(charges: [Charge]) -> Int {
+  charges.sum(charge => if charge.pool.source == :own_use { charge.share.units } else { 0 })
+}
+
 spec fn statement_liters(statements: [Statement]) -> Int {
   statements.sum(statement => charge_liters(statement.charges))
 }
@@ -61,6 +65,21 @@ pub fn bill(root: Node) -> Bill {
     }
   }
 
+  // I'm never billed more for my own use than my meter measured. I'm billed all of it if the main
+  // meter covers its children, or even just the own and common use.
+  claim if succeeds {
+    every statement in result.statements {
+      own_liters(statement.charges) <= statement.apartment.used.units
+    }
+  }
+
+  claim if succeeds
+      and (root.below <= root.measured or pools.leaf_liters(root) <= root.measured.units) {
+    every statement in result.statements {
+      own_liters(statement.charges) == statement.apartment.used.units
+    }
+  }
+
   division = pools.divide(root)
   var statements = division.apartments.map(apartment => Statement { apartment, charges: [] })
   var owner = List<Charge>()
@@ -68,6 +87,9 @@ pub fn bill(root: Node) -> Bill {
     invariant statement_liters(statements) + charge_liters(owner)
       == pools.billed_liters(division.pools[..done])
     invariant follows_the_tree(root, statements)
+    invariant every at, statement in statements {
+      own_liters(statement.charges) == pools.own_billed_liters(division.pools[..done], at)
+    }
 
     served = division.apartments[pool.served.start..pool.served.end]
     if split(pool, served) is some(shares) {
@@ -109,6 +131,16 @@ fn add_charges(edit statements: List<Statement>, pool: Frozen<Pool>, shares: [Cu
     }
   }
 
+  claim every at, statement in statements {
+    added = if pool.source == :own_use {
+      shares.get(at - pool.served.start)?.units else 0
+    } else {
+      0
+    }
+
+    own_liters(statement.charges) == own_liters((old statements)[at].charges) + added
+  }
+
   for offset, share in shares {
     statements[pool.served.start + offset].charges.push(Charge { pool, share })
   }
@@ -122,6 +154,8 @@ fn split(pool: Pool, served: [Apartment]) -> List<CubicMeters>? {
       and pool.rule != :owner
       and every share in shares { 0 <= share <= pool.billed }
   }
+
+  claim if pool.rule == :equally and served.size > 0 { succeeds and result is not none }
 
   weights = served.map(apartment => weight(pool, apartment))
   CubicMeters(pool.billed).split_by_weights(weights)

@@ -47,6 +47,32 @@ pub spec fn billed_liters(pools: [Pool]) -> Int { pools.sum(pool => pool.billed.
 
 spec fn found_liters(pools: [Pool]) -> Int { pools.sum(pool => pool.found.units) }
 
+// What the meters with no children measured, which is all the own and common use.
+pub spec fn leaf_liters(node: Node) -> Int {
+  if node.children.size == 0 { return node.measured.units }
+  node.children.sum(child => leaf_liters(child))
+}
+
+pub spec fn Pool.is_own_use_of(self, at: Int) -> Bool {
+  @source == :own_use and @served.start == at
+}
+
+pub spec fn own_billed_liters(pools: [Pool], at: Int) -> Int {
+  pools.sum(pool => if pool.is_own_use_of(at) { pool.billed.units } else { 0 })
+}
+
+spec fn own_found_liters(pools: [Pool], at: Int) -> Int {
+  pools.sum(pool => if pool.is_own_use_of(at) { pool.found.units } else { 0 })
+}
+
+spec fn keeps_own_use_apart(pools: [Pool]) -> Bool {
+  every pool in pools {
+    if pool.source == :own_use {
+      pool.rule == :equally and pool.served.end == pool.served.start + 1
+    }
+  }
+}
+
 // Whether a pool is this meter's: the water that its children don't account for, under its rule.
 spec fn is_pool_of(node: Node, pool: Pool) -> Bool {
   pool.meter == node.name
@@ -106,6 +132,19 @@ pub fn divide(root: Node) -> Division {
     }
   }
 
+  // Each apartment's use is in the pools just once, and in full if the main meter covers the
+  // leaves.
+  claim keeps_own_use_apart(result.pools)
+  claim every at, apartment in result.apartments {
+    own_billed_liters(result.pools, at) <= apartment.used.units
+  }
+
+  claim if leaf_liters(root) <= root.measured.units or root.below <= root.measured {
+    every at, apartment in result.apartments {
+      own_billed_liters(result.pools, at) == apartment.used.units
+    }
+  }
+
   var found = Found {}
   found.add(root, Span { start: 0, end: 0 })
   proof apartments_are_counted(root)
@@ -125,6 +164,10 @@ type Found {
 }
   claim every pool in @metered { pool.source != :unexplained }
   claim every pool in @unexplained { pool.source == :unexplained }
+  claim keeps_own_use_apart(@metered)
+  claim every at: Int {
+    own_found_liters(@metered, at) == (@apartments.get(at)?.used.units else 0)
+  }
 
 spec fn Found.liters(self) -> Int { found_liters(@metered) + found_liters(@unexplained) }
 
@@ -133,6 +176,7 @@ spec fn Found.has(self, pool: Pool) -> Bool { @metered.has(pool) or @unexplained
 // A meter with no apartments below it, such as a garden tap, serves those that its parent serves.
 fn Found.add(edit self, node: Node, parent_serves: Span) {
   claim @liters() == (old self).liters() + node.consumption().units
+  claim found_liters(@metered) == found_liters(old @metered) + leaf_liters(node)
   claim @apartments == old @apartments + apartments_under(node)
   claim every added: Pool {
     if @has(added) and not (old self).has(added) {
@@ -178,6 +222,10 @@ fn Found.add(edit self, node: Node, parent_serves: Span) {
       == (old self).liters()
         + node.unaccounted().units
         + node.children[..at].sum(done => done.consumption().units)
+    invariant found_liters(@metered)
+      == found_liters(old @metered)
+        + (if node.children.is_empty() { node.measured.units } else { 0 })
+        + node.children[..at].sum(done => leaf_liters(done))
     invariant if node.kind == :meter {
       @apartments == old @apartments + node.children[..at].flat_map(done => apartments_under(done))
     } else {
