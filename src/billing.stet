@@ -3,6 +3,7 @@ import ./amounts { CubicMeters, Volume }
 import ./balance { Node }
 import ./mistake { Mistake }
 import ./pools { Apartment, Pool }
+import ./syntax { Rule }
 
 pub data Charge { pool: Frozen<Pool>, share: Volume }
 pub data Statement { apartment: Apartment, charges: List<Charge> }
@@ -46,6 +47,48 @@ spec fn follows_the_tree(root: Node, statements: [Statement]) -> Bool {
   }
 }
 
+// What an apartment counts for under each rule, to the liter or the hundredth of an area.
+spec fn stake(rule: Rule, apartment: Apartment) -> Int {
+  match rule {
+    :equally => 1
+    :by_use => apartment.used.units
+    :by_area => apartment.area?.units else 0
+    :owner => 0
+  }
+}
+
+spec fn all_stakes(pool: Pool, apartments: [Apartment]) -> Int {
+  if not 0 <= pool.served.start <= pool.served.end <= apartments.size { return 0 }
+  apartments[pool.served.start..pool.served.end].sum(apartment => stake(pool.rule, apartment))
+}
+
+spec fn is_fair(charge: Charge, apartment: Apartment, apartments: [Apartment]) -> Bool {
+  pool = charge.pool
+  amounts.is_in_proportion(
+    charge.share.units,
+    pool.billed.units,
+    stake(pool.rule, apartment),
+    all_stakes(pool, apartments),
+  )
+}
+
+spec fn has_only_fair_charges(statements: [Statement], apartments: [Apartment]) -> Bool {
+  every statement in statements {
+    every charge in statement.charges { is_fair(charge, statement.apartment, apartments) }
+  }
+}
+
+// The owner pays only for a pool in which no apartment that it serves has a stake.
+spec fn are_left_to_the_owner(root: Node, charges: [Charge]) -> Bool {
+  apartments = pools.apartments_under(root)
+  every charge in charges {
+    charge.pool.agrees_with(root, apartments)
+      and all_stakes(charge.pool, apartments) == 0
+      and 0 <= charge.share <= charge.pool.found
+      and charge.share == charge.pool.billed
+  }
+}
+
 pub fn bill(root: Node) -> Bill {
   claim if succeeds { result.main_use == root.measured }
   claim if succeeds {
@@ -54,6 +97,14 @@ pub fn bill(root: Node) -> Bill {
 
   claim if succeeds { has_only_due_charges(result.statements) }
   claim if succeeds { follows_the_tree(root, result.statements) }
+  claim if succeeds {
+    has_only_fair_charges(result.statements, pools.apartments_under(root))
+  }
+
+  claim if succeeds { are_left_to_the_owner(root, result.owner) }
+  claim if fails {
+    any apartment in pools.apartments_under(root) { apartment.area is none }
+  }
 
   // I don't pay for a loss on a riser that serves only other apartments, or for a neighbor's own
   // use.
@@ -87,6 +138,8 @@ pub fn bill(root: Node) -> Bill {
     invariant statement_liters(statements) + charge_liters(owner)
       == pools.billed_liters(division.pools[..done])
     invariant follows_the_tree(root, statements)
+    invariant has_only_fair_charges(statements, pools.apartments_under(root))
+    invariant are_left_to_the_owner(root, owner)
     invariant every at, statement in statements {
       own_liters(statement.charges) == pools.own_billed_liters(division.pools[..done], at)
     }
@@ -155,7 +208,14 @@ fn split(pool: Pool, served: [Apartment]) -> List<CubicMeters>? {
       and every share in shares { 0 <= share <= pool.billed }
   }
 
-  claim if pool.rule == :equally and served.size > 0 { succeeds and result is not none }
+  spec stakes = served.sum(apartment => stake(pool.rule, apartment))
+  claim fails == (pool.rule == :by_area and served.any(apartment => apartment.area is none))
+  claim if succeeds { (result is none) == (stakes == 0) }
+  claim if succeeds and result is some(shares) {
+    every at, share in shares {
+      amounts.is_in_proportion(share.units, pool.billed.units, stake(pool.rule, served[at]), stakes)
+    }
+  }
 
   weights = served.map(apartment => weight(pool, apartment))
   CubicMeters(pool.billed).split_by_weights(weights)
