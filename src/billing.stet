@@ -39,10 +39,12 @@ spec fn has_only_due_charges(statements: [Statement]) -> Bool {
   }
 }
 
+// What each charge's pool says of its water, its rule and whom it serves is what the tree says.
 spec fn follows_the_tree(root: Node, statements: [Statement]) -> Bool {
   every statement in statements {
     every charge in statement.charges {
       charge.pool.agrees_with(root, pools.apartments_under(root))
+        and charge.pool.is_cut_in_turn(root)
     }
   }
 }
@@ -83,6 +85,7 @@ spec fn are_left_to_the_owner(root: Node, charges: [Charge]) -> Bool {
   apartments = pools.apartments_under(root)
   every charge in charges {
     charge.pool.agrees_with(root, apartments)
+      and charge.pool.is_cut_in_turn(root)
       and all_stakes(charge.pool, apartments) == 0
       and 0 <= charge.share <= charge.pool.found
       and charge.share == charge.pool.billed

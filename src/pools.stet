@@ -53,6 +53,17 @@ pub spec fn leaf_liters(node: Node) -> Int {
   node.children.sum(child => leaf_liters(child))
 }
 
+// No unexplained water is billed unless the main meter covers all the own and common use, and then
+// that use is billed in full.
+pub spec fn Pool.is_cut_in_turn(self, root: Node) -> Bool {
+  if root.below <= root.measured { return @billed == @found }
+  if leaf_liters(root) <= root.measured.units {
+    return @source == :unexplained or @billed == @found
+  }
+
+  @source != :unexplained or @billed == 0
+}
+
 pub spec fn Pool.is_own_use_of(self, at: Int) -> Bool {
   @source == :own_use and @served.start == at
 }
@@ -126,6 +137,7 @@ pub fn divide(root: Node) -> Division {
   }
 
   // Own and common use are cut only once no unexplained water is left to cut.
+  claim every pool in result.pools { pool.is_cut_in_turn(root) }
   claim if result.pools.any(pool => pool.source != :unexplained and pool.billed < pool.found) {
     every pool in result.pools {
       if pool.source == :unexplained { pool.billed == 0 }
