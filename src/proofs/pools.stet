@@ -57,6 +57,5 @@ pub proof fn serves_no_outsider(root: Node, pool: Pool, at: Int) {
 
   all = apartments_under(root)
   sharers = all[pool.served.start..pool.served.end]
-  prove sharers[at - pool.served.start] == all[at]
   sharers_are_below(root, pool.unbilled(), sharers, all[at])
 }
