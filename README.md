@@ -10,7 +10,8 @@ marked, a summary, and a statement for each apartment and for the owner.
 The period runs from the main meter's first reading to its last, unless `--from` or `--to` says
 otherwise. Every meter needs a reading or a replacement on both days. The exit code is 0 for a report,
 even one with flags, 1 for a mistake in the outline, 2 for a wrong option or a file that can't be
-read, and 3 if output was lost.
+read, and 3 if the report couldn't be written. A reader that leaves early, as `| head` does, ends the
+command with 141.
 
 ## The outline
 [The example](examples/elm-street.txt) begins:
@@ -94,21 +95,44 @@ Statement for Flat 1, area 54
 [NOTES.md](NOTES.md) has the finer rules, and the choices that the spec left open.
 
 ## What's proved, and what's tested
-Proved, for every calculation that finishes:
-- The apartments' shares and the owner's add up exactly to the main meter's use.
-- No apartment's share is negative, or more than the amount that it's a share of. No apartment is
-  charged for water that's left to the owner, or that's meant for other apartments. Finding which
-  apartments a meter serves, and which rule it inherits, is only tested.
-- No amount is raised to fit the main meter, and none is cut unless the main meter measured less than
-  its children.
-- A lower reading is accepted only if it's marked as a rollover. A meter's use in a period is the sum
-  of the steps between its readings, across rollovers and replacements.
+The proofs begin once the outline has been read into a tree, and end before the figures are turned
+into text. They hold for every calculation that finishes.
+
+**Proved of the meters:**
+- A lower reading is accepted only if it's marked as a rollover. Each meter's use is the sum of the
+  steps between its own readings in the period, across rollovers and replacements.
+- Each meter has its own sharing rule and tolerance, or else its parent's.
 - A meter that measured less than its children is flagged. Any other with children is flagged exactly
   when its loss is over its tolerance.
 
-Checked at run time: every share, including the owner's, has a type that can't hold a negative amount.
+**Proved of the bill:**
+- The apartments' shares and the owner's add up exactly to what the main meter's readings show.
+- Each apartment gets one statement. It's never billed more for its own use than its meter measured,
+  and it's billed all of that if the main meter covers the building's own and common use.
+- Every share is part of the water that one meter's children don't account for. No share is negative,
+  or more than that water.
+- No apartment pays for a riser that has only other apartments below it, or for a neighbor's own use.
+- An apartment's share is less than a liter from its exact part under that meter's rule, among the
+  apartments that the meter serves. The owner pays only where the rule gives none of them any weight.
+- Nothing is cut unless the main meter measured less than its children. Own and common use are cut
+  only once no unexplained water is billed.
+- Sharing is refused only if an apartment has no area.
 
-Only tested: reading the outline, matching each block's readings to its place in the tree, the
-proportions of the shares and the cuts, and the printed text. The printed shares and flags are
-compared with a separate model on generated buildings, and the built program is run on 100,000
-apartments.
+**Proved of the command:** if it finds a mistake in the outline, it prints no report and exits with 1.
+It exits with 2 if reading the input fails, and with 3 if writing the report fails.
+
+**Checked at run time:** every reading and share has a type that can't hold a negative amount.
+
+**Only tested:**
+- Reading the options and the outline, finding its mistakes and their lines, and accepting a valid
+  one. That includes refusing a repeated name, which matters because the proofs know a share's meter
+  by its name.
+- The main meter's default rule and tolerance.
+- That each meter's common or unexplained water is billed exactly once, and who gets a spare liter.
+- The proportions of the cuts on a bill. They're proved only of the function that makes them.
+- The printed text, including the readings that a statement lists.
+
+The printed tree, shares and readings are compared with a separate model on generated buildings, which
+have rollovers, replacements, readings outside the period, and fractional areas and tolerances. Slips
+are made on each of their lines in turn, and have to be refused with the right line. The built program
+is run on 100,000 apartments, and with nowhere to write its report.
