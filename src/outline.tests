@@ -72,3 +72,21 @@ test "a rollover mark that doesn't fit is refused at its line, with the reason" 
   expect refusal("{start} 5 rollover 2 digits")
     == "3: the reading before, 150.000, doesn't fit in so few digits"
 }
+
+test "an apartment can't have the name of one of the summary's own rows" {
+  name = each("The owner", "the owner", "In all")
+  expect refusal("meter M\n apartment {name}")
+    == "2: the report uses the name {name} for itself; give the apartment another"
+  expect refusal("meter M\n meter {name}\n apartment The owner's flat") == "accepted"
+}
+
+test "names that differ only in what can't be seen are the same name" {
+  name = each("Flat\u{a0}1", "Flat 1\u{200e}", "Fl\u{ad}at \u{200b} 1")
+  expect refusal("meter M\n apartment Flat 1\n apartment {name}")
+    == "3: line 2 already has the name {name}"
+  expect refusal("meter M\n meter A\u{1}\n meter A\u{2}").starts_with("3: line 2 already has")
+}
+
+test "a name has to show" {
+  expect refusal("meter M\n apartment {each("\u{a0}", "\u{200e}")}") == "2: the name is missing"
+}
