@@ -30,7 +30,9 @@
   fit in the digits given. On a meter's first entry the mark has no effect, so old entries can be
   deleted.
 - A mistake outside the chosen period is still refused. Only the first mistake found is reported.
-- No two meters or apartments may have the same name, even in a different case.
+- No two meters or apartments may have the same name, even in a different case, or with different
+  spaces or invisible characters. A name has to have something that shows.
+- An apartment can't be named "The owner" or "In all", which are rows of the summary.
 - The lines directly in a block have the same indentation, of spaces or tabs, and come in any order
   apart from their dates.
 - A setting is refused if it's given twice in a block, or on the wrong kind of block.

@@ -1,7 +1,7 @@
 // Builds the tree of meters from an outline's indented lines.
-import unicode
 import ./amounts { Area, Percent }
 import ./mistake { Mistake }
+import ./names
 import ./readings { History }
 import ./syntax { Kind, Line, Rule }
 
@@ -79,12 +79,22 @@ fn set_once<T>(edit setting: T?, take value: T, line: Line) {
   setting = value
 }
 
-// A statement refers to meters by name alone, so no two may have the same one.
+// The report refers to meters and payers by name alone, so no two may read the same.
 fn check_names(lines: [Line]) {
+  reserved = [names.key(names.owner), names.key(names.everyone)]
   var first_lines = Map<Text, Int>()
   for line in lines {
-    :heading(_, name) = line.content else continue
-    first = first_lines.get_or_insert(unicode.name_key(name), line.number)
+    :heading(kind, name) = line.content else continue
+    key = names.key(name)
+    if key.is_empty() { fail mistake_at(line, "the name is missing") }
+    if kind == :apartment and reserved.has(key) {
+      fail mistake_at(
+        line,
+        "the report uses the name {name} for itself; give the apartment another",
+      )
+    }
+
+    first = first_lines.get_or_insert(key, line.number)
     if first != line.number {
       fail mistake_at(line, "line {first} already has the name {name}")
     }

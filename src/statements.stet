@@ -2,6 +2,7 @@
 import unicode
 import ./amounts { CubicMeters }
 import ./billing { Bill, Charge }
+import ./names
 import ./pools { Pool, Source }
 import ./readings { Entry }
 import ./syntax { Rule }
@@ -15,8 +16,8 @@ pub fn summary(bill: Bill) -> Text {
   }
 
   everyone.add(bill.owner)
-  rows.push(Totals.of(bill.owner).row("The owner"))
-  rows.push(everyone.row("In all"))
+  rows.push(Totals.of(bill.owner).row(names.owner))
+  rows.push(everyone.row(names.everyone))
   unicode.format_table(rows, [:left, :right, :right, :right, :right])
 }
 
