@@ -49,3 +49,11 @@ test "a line that can't be read is refused with its number" {
   )
   expect parse_lines("\n{line}") fails Mistake { line: 2, .. }
 }
+
+test "a line that ends with a lone CR doesn't swallow the next one" {
+  line = each("  # moved in\r  apartment Flat 2", "  meter Riser\r    share owner")
+  expect parse_lines("meter Main\n{line}\n") fails Mistake {
+    line: 2,
+    message: "the line has a line break that isn't LF or CR LF",
+  }
+}
