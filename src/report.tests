@@ -404,3 +404,28 @@ test "a building is billed exactly when a reader could tell its payers apart" (p
     expect summary_names(apartments).size == taken.size
   }
 }
+
+// Unicode's line breaks, apart from LF and CR LF.
+const other_breaks = ["\r", "\u{b}", "\u{c}", "\u{85}", "\u{2028}", "\u{2029}"]
+
+test "whatever ends a line, the next one is read or else the outline is refused there" (
+  first: Plan,
+  others: FewPlans,
+  position: u8,
+  has_comment: Bool,
+) {
+  model = Model.of(first, others)
+  lines = model.outline().lines()
+  index = Int(position) % (lines.size - 1)
+  head = lines[..=index].join("\n") + if has_comment { " # checked" } else { "" }
+  tail = lines[index + 1..].join("\n")
+  from = time.Date.of(2026, 2, 1)
+  to = time.Date.of(2026, 3, 1)
+  for ending in ["\n", "\r\n", "\r\r\n", "\n\u{c}\n"] {
+    expect write(head + ending + tail, from, to) == write(model.outline(), from, to)
+  }
+
+  for ending in other_breaks {
+    expect write(head + ending + tail, from, to) fails Mistake { line, .. } and line == index + 1
+  }
+}
