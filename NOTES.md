@@ -33,6 +33,8 @@
 - No two meters or apartments may have the same name, even in a different case, or with different
   spaces or invisible characters. A name has to have something that shows.
 - An apartment can't be named "The owner" or "In all", which are rows of the summary.
+- Lines end with LF or CR LF. Any other line break with text on both sides is refused, even in a
+  comment.
 - The lines directly in a block have the same indentation, of spaces or tabs, and come in any order
   apart from their dates.
 - A setting is refused if it's given twice in a block, or on the wrong kind of block.

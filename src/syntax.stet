@@ -1,5 +1,6 @@
 // What each line of an outline says. The outline module puts the lines together.
 import time
+import unicode
 import ./amounts { Area, Percent, Volume }
 import ./mistake { Mistake }
 import ./readings { Digits, Entry }
@@ -24,14 +25,25 @@ data BadLine { message: Text }
 pub fn parse_lines(text: Str) -> List<Line> {
   var lines = List<Line>()
   for index, line in text.lines() {
+    number = index + 1
+    if has_inner_break(line) {
+      fail Mistake { line: number, message: "the line has a line break that isn't LF or CR LF" }
+    }
+
     words = words_before_comment(line)
     if words.is_empty() { continue }
-    number = index + 1
     content = parse_content(words) catch e { fail Mistake { line: number, message: e.message } }
     lines.push(Line { number, indent: line[..line.size - line.trim_start().size], content })
   }
 
   lines
+}
+
+// An editor may show such a line as two, while a comment or a name would swallow the second.
+fn has_inner_break(line: Str) -> Bool {
+  unicode.trim(line).chars.any(character => {
+    character is '\r' | '\u{b}' | '\u{c}' | '\u{85}' | '\u{2028}' | '\u{2029}'
+  })
 }
 
 // After a line's first word, only a # by itself begins a comment, so that "Flat #4" is a name.
