@@ -1,3 +1,4 @@
+import tasks
 import ./sketch { building }
 
 fn sum_of(charges: [Charge]) -> CubicMeters { charges.sum(charge => charge.share) }
@@ -68,4 +69,16 @@ test "the largest amounts are shared without overflow" {
   rule = each("by use", "by area")
   expect totals("meter M = 9000000000000000\n  share {rule}\n{flats}")
     == "4500000000000000.000 4500000000000000.000 0.000"
+}
+
+test "meters that have nothing to share take no memory for each apartment" {
+  var sketch = "meter Main = 2000\n  share equally"
+  for number in 0..2000 {
+    sketch.add("\n  apartment {number} = 1\n  meter Tap {number} = 0")
+  }
+
+  root = building(sketch)
+  tasks.isolated(limits: tasks.Limits { memory: 32 << 20 }, () => {
+    expect bill(root).statements.size == 2000
+  })
 }
