@@ -92,6 +92,11 @@ spec fn are_left_to_the_owner(root: Node, charges: [Charge]) -> Bool {
   }
 }
 
+// Each of these is a line on a statement, so a bill is never much larger than its report.
+spec fn are_worth_a_line(charges: [Charge]) -> Bool {
+  every charge in charges { charge.pool.source == :own_use or charge.pool.found > 0 }
+}
+
 pub fn bill(root: Node) -> Bill {
   claim if succeeds { result.main_use == root.measured }
   claim if succeeds {
@@ -105,6 +110,11 @@ pub fn bill(root: Node) -> Bill {
   }
 
   claim if succeeds { are_left_to_the_owner(root, result.owner) }
+  claim if succeeds {
+    are_worth_a_line(result.owner)
+      and every statement in result.statements { are_worth_a_line(statement.charges) }
+  }
+
   claim if fails {
     any apartment in pools.apartments_under(root) { apartment.area is none }
   }
