@@ -158,6 +158,8 @@ pub fn bill(root: Node) -> Bill {
     }
 
     served = division.apartments[pool.served.start..pool.served.end]
+    check_areas(pool, served)
+    if pool.source != :own_use and pool.found == 0 { continue }
     if split(pool, served) is some(shares) {
       add_charges(edit statements, Frozen.of(pool), shares)
     } else {
@@ -212,9 +214,20 @@ fn add_charges(edit statements: List<Statement>, pool: Frozen<Pool>, shares: [Cu
   }
 }
 
+fn check_areas(pool: Pool, served: [Apartment]) {
+  claim fails == (pool.rule == :by_area and served.any(apartment => apartment.area is none))
+
+  if pool.rule != :by_area { return }
+  apartment = served.first_where(each => each.area is none) else return
+  fail Mistake {
+    line: apartment.line,
+    message: "{apartment.name} needs an area, since {pool.meter} is shared by area",
+  }
+}
+
 // Returns none if the rule gives no apartment any weight, which leaves the water to the owner.
 fn split(pool: Pool, served: [Apartment]) -> List<CubicMeters>? {
-  claim if succeeds and result is some(shares) {
+  claim if result is some(shares) {
     shares.size == served.size
       and shares.sum(share => share.units) == pool.billed.units
       and pool.rule != :owner
@@ -222,26 +235,22 @@ fn split(pool: Pool, served: [Apartment]) -> List<CubicMeters>? {
   }
 
   spec stakes = served.sum(apartment => stake(pool.rule, apartment))
-  claim fails == (pool.rule == :by_area and served.any(apartment => apartment.area is none))
-  claim if succeeds { (result is none) == (stakes == 0) }
-  claim if succeeds and result is some(shares) {
+  claim (result is none) == (stakes == 0)
+  claim if result is some(shares) {
     every at, share in shares {
       amounts.is_in_proportion(share.units, pool.billed.units, stake(pool.rule, served[at]), stakes)
     }
   }
 
-  weights = served.map(apartment => weight(pool, apartment))
+  weights = served.map(apartment => weight(pool.rule, apartment))
   CubicMeters(pool.billed).split_by_weights(weights)
 }
 
-fn weight(pool: Pool, apartment: Apartment) -> Int {
-  match pool.rule {
+fn weight(rule: Rule, apartment: Apartment) -> Int {
+  match rule {
     :equally => 1
     :by_use => apartment.used.units
-    :by_area => apartment.area?.units else fail Mistake {
-      line: apartment.line,
-      message: "{apartment.name} needs an area, since {pool.meter} is shared by area",
-    }
+    :by_area => apartment.area?.units else panic("the areas were checked")
     :owner => 0
   }
 }

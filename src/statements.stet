@@ -80,7 +80,7 @@ fn page(heading: Str, entries: [Entry], charges: [Charge], reason: fn(Pool) -> T
   for source in Source.all {
     for charge in charges {
       pool = charge.pool
-      if pool.source != source or (source != :own_use and pool.found == 0) { continue }
+      if pool.source != source { continue }
       rows.push(["  {describe_pool(pool, reason(pool))}", "{charge.share}"])
     }
   }
