@@ -29,13 +29,18 @@ END
 expect_exit 0 "$PROGRAM" in
 expect_text out 'suspicious loss: 50%'
 
-# The report is lost if standard output is closed, or is on a full disk.
-expect_exit 3 sh -c '"$PROGRAM" in >&-'
-expect_text err 'the output is incomplete'
-if [ -c /dev/full ]; then
-  expect_exit 3 sh -c '"$PROGRAM" in > /dev/full'
+# The report or the help is lost if standard output is closed, or is on a full disk.
+for argument in in --help -h; do
+  expect_exit 3 sh -c '"$PROGRAM" "$1" >&-' sh "$argument"
   expect_text err 'the output is incomplete'
-fi
+  if [ -c /dev/full ]; then
+    expect_exit 3 sh -c '"$PROGRAM" "$1" > /dev/full' sh "$argument"
+    expect_text err 'the output is incomplete'
+  fi
+done
+
+# A wrong option has no output to lose.
+expect_exit 2 sh -c '"$PROGRAM" --bogus >&-'
 
 echo '    reading 2026-03-01 4' >> in
 expect_exit 1 "$PROGRAM" < in
