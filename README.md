@@ -10,7 +10,7 @@ marked, a summary, and a statement for each apartment and for the owner.
 The period runs from the main meter's first reading to its last, unless `--from` or `--to` says
 otherwise. Every meter needs a reading or a replacement on both days. The exit code is 0 for a report,
 even one with flags, 1 for a mistake in the outline, 2 for a wrong option or a file that can't be
-read, and 3 if the report couldn't be written. A reader that leaves early, as `| head` does, ends the
+read, and 3 if the output couldn't be written. A reader that leaves early, as `| head` does, ends the
 command with 141.
 
 ## The outline

@@ -29,6 +29,13 @@ fn report_error(exit_code: u8, message: Str) -> u8 {
   io.report(exit_code, "meter-tree: {system.unquoted_line(message)}")
 }
 
+// Prints the help, or says what's wrong with the options.
+fn explain_options(reason: cli.Error) -> u8 {
+  exit_code = cli.report(reason)
+  if Stdout.flush() is :failed(_) { return report_error(3, "the output is incomplete") }
+  exit_code
+}
+
 fn main() -> u8 {
   // An outline with a mistake gives no bills, and a report that was lost never counts as a success.
   claim before io.with_stdout(_) { report.write returned _ }
@@ -39,9 +46,12 @@ fn main() -> u8 {
     after report.write(_, _, _) returned _ { io.with_stdout returned _ }
   }
 
-  claim never uses Stdout except [io.with_stdout, cli.read, cli.report]
+  claim never uses Stdout except [io.with_stdout, cli.read, cli.report, Stdout.flush]
 
-  options = cli.read<Options>("meter-tree") catch e { return cli.report(e) }
+  options = cli.read<Options>("meter-tree", prints_help: false) catch e {
+    return explain_options(e)
+  }
+
   input = read_input(options.file) catch e { return report_error(2, "{e}") }
   output = report.write(input, options.from, options.to) catch e {
     return report_error(1, "line {e.line}: {e.message}")
