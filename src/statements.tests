@@ -84,6 +84,16 @@ test "the owner's statement says why each amount is the owner's" {
     """
 }
 
+test "the owner is told when there are apartments, but none used any water" {
+  bill = billing.bill(building("meter Main = 5\n  share by use\n  apartment Flat = 0"))
+  expect for_owner(bill.owner) == """
+    Statement for the owner
+      Unexplained at Main: 5.000, with no use in its apartments to share it by  5.000
+      Total                                                                     5.000
+
+    """
+}
+
 test "a name can't send control codes to the terminal" {
   bill = billing.bill(building("meter M\u{1b} = 2\n  share equally\n  apartment A\u{1b} = 1"))
   expect not (summary(bill) + for_apartment(bill.statements[0])).contains("\u{1b}")
