@@ -197,24 +197,40 @@ fn Model.billed(self) -> List<Int> {
   billed
 }
 
+fn Model.flats(self) -> List<Int> { @positions().filter(at => @meters[at].is_flat) }
+
+fn Model.sharing(self, source: Int) -> Sharing {
+  @path(source).filter_map(at => @meters[at].plan.sharing).first() else Sharing.owner
+}
+
+// The apartments that the meter at `source` serves.
+fn Model.served(self, source: Int) -> List<Int> {
+  flats = @flats()
+  top = @path(source).first_where(above => flats.any(flat => @path(flat).has(above))) else 0
+  flats.filter(flat => @path(flat).has(top))
+}
+
 // Each meter's weight in sharing the water of the one at `source`.
 fn Model.weights(self, source: Int) -> List<Int> {
   if @meters[source].is_flat {
     return @positions().map(at => if at == source { 1 } else { 0 })
   }
 
-  sharing = @path(source).filter_map(at => @meters[at].plan.sharing).first() else Sharing.owner
-  flats = @positions().filter(at => @meters[at].is_flat)
-  top = @path(source).first_where(above => flats.any(flat => @path(flat).has(above))) else 0
+  served = @served(source)
   @positions().map(at => {
-    if not flats.has(at) or not @path(at).has(top) { return 0 }
-    match sharing {
+    if not served.has(at) { return 0 }
+    match @sharing(source) {
       :equally => 1
       :use => @meters[at].measured
       :area => @meters[at].plan.area
       :owner => 0
     }
   })
+}
+
+// Whether a meter's water is own use (0), common use (1) or unexplained (2).
+fn Model.column(self, source: Int) -> Int {
+  if @meters[source].is_flat { 0 } else if @is_leaf(source) { 1 } else { 2 }
 }
 
 fn summary_row(name: Str, liters: [Int]) -> Text {
@@ -224,7 +240,7 @@ fn summary_row(name: Str, liters: [Int]) -> Text {
 fn Model.summary(self) -> List<Text> {
   var flats = List.filled(@meters.size, [0; 3]), owner = [0; 3], everyone = [0; 3]
   for source, liters in @billed() {
-    column = if @meters[source].is_flat { 0 } else if @is_leaf(source) { 1 } else { 2 }
+    column = @column(source)
     everyone[column] += liters
     weights = @weights(source)
     if weights.sum() == 0 {
@@ -234,7 +250,7 @@ fn Model.summary(self) -> List<Text> {
     }
   }
 
-  @positions().filter(at => @meters[at].is_flat).map(at => summary_row("m{at}", flats[at]))
+  @flats().map(at => summary_row("m{at}", flats[at]))
     + [summary_row("The owner", owner), summary_row("In all", everyone)]
 }
 
@@ -285,7 +301,7 @@ test "each statement shows its apartment's area, and its readings in the period"
 ) {
   model = Model.of(first, others)
   sections = model.report()
-  flats = model.positions().filter(at => model.meters[at].is_flat)
+  flats = model.flats()
   expect sections.size == 3 + flats.size + 1
   for index, at in flats {
     page = sections[3 + index]
@@ -293,6 +309,65 @@ test "each statement shows its apartment's area, and its readings in the period"
     expect page.starts_with("Statement for m{at}, area {two_places(flat.plan.area)}\n")
     expect rows(page).filter(row => row.starts_with("2026"))
       == flat.records().map(each => "{each.printed}").filter(row => "2026-02" < row < "2026-04")
+  }
+}
+
+// Why a meter's water is on a statement, where the owner's is the one with no `payer`.
+fn Model.reason(self, source: Int, payer: Int?) -> Text {
+  match @sharing(source) {
+    :owner => "left to the owner"
+    _ if @served(source).is_empty() => "with no apartment to share it"
+    _ if payer is none => "with no use in its apartments to share it by"
+    :equally => "shared equally"
+    :use => "shared by use"
+    :area => "shared by area"
+  }
+}
+
+// The rows of a statement that come after its readings.
+fn Model.statement(self, payer: Int?) -> List<Text> {
+  billed = @billed()
+  var lines = List<Text>(), total = 0, is_cut = false
+  for source in @positions().sorted_by(at => @column(at)) {
+    found = max(@meters[source].measured - @below(source), 0)
+    if found == 0 and not @meters[source].is_flat { continue }
+    weights = @weights(source)
+    share = match payer {
+      none if weights.sum() == 0 => billed[source]
+      some(flat) if weights.sum() > 0 and @served(source).has(flat) =>
+        apportion(billed[source], weights)[flat]
+      else => continue
+    }
+
+    cut = if billed[source] < found { " cut to {cubic(billed[source])}" } else { "" }
+    what = match @column(source) {
+      0 => if cut == "" { "Own use" } else { "Own use: {cubic(found)}{cut}" }
+      1 => "Common use at m{source}: {cubic(found)}{cut}, {@reason(source, payer)}"
+      else => "Unexplained at m{source}: {cubic(found)}{cut}, {@reason(source, payer)}"
+    }
+
+    lines.push("{what} {cubic(share)}")
+    total += share
+    if cut != "" { is_cut = true }
+  }
+
+  lines.push("Total {cubic(total)}")
+  if is_cut {
+    lines.push("Amounts were cut because the main meter measured less than its children.")
+  }
+
+  lines
+}
+
+test "each statement has a line for each amount that's due, with its true reason" (
+  first: Plan,
+  others: List<Plan>,
+) {
+  model = Model.of(first, others)
+  flats = model.flats()
+  for index, page in model.report()[3..] {
+    expect rows(page).filter(row => not row.starts_with("2026"))
+      == model.statement(flats.get(index))
   }
 }
 
