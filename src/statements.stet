@@ -62,9 +62,13 @@ pub fn for_apartment(statement: billing.Statement) -> Text {
 }
 
 pub fn for_owner(charges: [Charge]) -> Text {
-  page("Statement for the owner", [], charges, pool => {
-    if pool.rule == :owner { rule_phrase(pool.rule) } else { "with no apartment to share it" }
-  })
+  page("Statement for the owner", [], charges, owner_phrase)
+}
+
+fn owner_phrase(pool: Pool) -> Text {
+  if pool.rule == :owner { return rule_phrase(pool.rule) }
+  if pool.served.start == pool.served.end { return "with no apartment to share it" }
+  "with no use in its apartments to share it by"  // Any other rule gives them all some weight.
 }
 
 table rule_phrase(rule: Rule) -> Text {
