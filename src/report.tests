@@ -286,6 +286,28 @@ fn Model.tree_row(self, at: Int) -> Text {
   "{row} !! suspicious loss: {two_places(lost)}%, tolerance {two_places(tolerance)}%"
 }
 
+// The lines that join a meter to those above it.
+fn Model.branches(self, at: Int) -> Text {
+  var drawn = ""
+  for step in @path(at).reversed()[1..] {
+    is_last = not @meters[step + 1..].any(later => later.parent == @meters[step].parent)
+    drawn.add(match (step == at, is_last) {
+      (true, false) => "├─ "
+      (true, true) => "└─ "
+      (false, false) => "│  "
+      (false, true) => "   "
+    })
+  }
+
+  drawn
+}
+
+test "the tree draws each meter under its own parent" (first: Plan, others: List<Plan>) {
+  model = Model.of(first, others)
+  expect model.report()[1].lines()[1..].map(row => "{row[..row.find_or_end('m')]}")
+    == model.positions().map(at => model.branches(at))
+}
+
 test "the printed shares and flags match the model" (first: Plan, others: List<Plan>) {
   model = Model.of(first, others)
   sections = model.report()
