@@ -20,6 +20,9 @@ fn is_in_order(from: time.Date?, to: time.Date?) -> Bool {
 }
 
 fn read_input(file: cli.FileOrDash?) -> List<u8> {
+  // A read that breaks off never passes for a shorter outline.
+  claim if succeeds { last io.Reader.read_all returned whole and result == whole }
+
   reader = io.reader_or_stdin(file?.path())
   reader.read_all()
 }
@@ -44,6 +47,15 @@ fn main() -> u8 {
   claim if io.with_stdout failed _ { result == 3 }
   claim if result == 0 {
     after report.write(_, _, _) returned _ { io.with_stdout returned _ }
+  }
+
+  // The report is made from all that was read, for the dates that were asked for.
+  claim before report.write(outline, from, to) {
+    last read_input returned whole
+      and last cli.read<Options> returned asked
+      and outline == whole
+      and from == asked.from
+      and to == asked.to
   }
 
   claim never uses Stdout except [io.with_stdout, cli.read, cli.report, Stdout.flush]

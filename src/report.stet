@@ -10,10 +10,13 @@ import ./statements
 
 // A date that's left out is that of the main meter's first or last reading.
 pub fn write(input: [u8], from: time.Date? = none, to: time.Date? = none) -> Text {
-  // The shares that are printed add up to what the main meter's readings show for the period.
+  // The shares that are printed add up to what the main meter's readings show for the period that
+  // was asked for.
   claim before statements.summary(printed) {
     last outline.parse returned main_meter
       and last billing_period returned days
+      and days.from == (from else main_meter.history.points.first()?.entry.date)
+      and days.to == (to else main_meter.history.points.last()?.entry.date)
       and main_meter.history.shows(days, printed.liters())
   }
 

@@ -50,5 +50,9 @@ test ! -s out
 expect_exit 2 "$PROGRAM" missing
 expect_text err 'no such file or folder'
 
+# A folder on standard input opens, but can't be read.
+expect_exit 2 "$PROGRAM" < .
+test ! -s out
+
 expect_exit 0 "$PROGRAM" --help
 expect_text out usage
