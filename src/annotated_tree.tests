@@ -23,6 +23,27 @@ test "the tree shows each balance, and marks both kinds of trouble" {
     """
 }
 
+test "a trunk runs past the branches below it, at every level" {
+  root = building("""
+    meter Main = 1
+      meter A = 1
+        meter B = 1
+          apartment 1 = 1
+        apartment 2 = 0
+      apartment 3 = 0
+    """)
+  expect draw(root) == """
+    Meter       Measured  Children  Unexplained
+    Main           1.000     1.000        0.000
+    ├─ A           1.000     1.000        0.000
+    │  ├─ B        1.000     1.000        0.000
+    │  │  └─ 1     1.000
+    │  └─ 2        0.000
+    └─ 3           0.000
+
+    """
+}
+
 test "a name can't send control codes to the terminal" {
   expect not draw(building("meter A\u{1b}[2J = 1")).contains("\u{1b}")
 }

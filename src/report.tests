@@ -23,8 +23,11 @@ data Dial {
   march: Visit?,
 }
 
+// A meter goes under the one before, beside it, or under any of the meters above that one.
+type Place = under | beside | above(u8)
+
 data Plan {
-  climb: Bool?,  // Go under the meter before (none), its parent (false) or the main meter (true).
+  place: Place,
   is_apartment: Bool,
   change: Change,                // how much more it measured than its children
   is_stuck: (Bool, Bool, Bool),  // If all are true, it measured nothing.
@@ -41,12 +44,11 @@ fn Model.of(first: Plan, others: [Plan]) -> Model {
   var meters: List<Meter> = [Meter { plan: first, parent: none, is_flat: false }]
   for plan in others {
     last = meters.size - 1
-    parent = if plan.climb == true {
-      0
-    } else if plan.climb == false or meters[last].is_flat {
-      meters[last].parent else 0
-    } else {
-      last
+    path = Model { meters }.path(last)
+    parent = match plan.place {
+      :under if not meters[last].is_flat => last
+      :under | :beside => meters[last].parent else 0
+      :above(pick) => if last == 0 { 0 } else { path[1 + Int(pick) % (path.size - 1)] }
     }
 
     meters.push(Meter { plan, parent, is_flat: plan.is_apartment })
