@@ -7,7 +7,12 @@
   each in proportion.
 - **Should a riser that measured less than its apartments lower their bills?** Here it doesn't. It's
   flagged and counts as what its children used, since otherwise a stuck riser would move their water
-  onto the neighbors' bills.
+  onto the neighbors' bills. That trusts the apartment's meter even against two others. If the main
+  meter shows 100, its two risers 50 each, and their apartments 50 and 60, the main meter is flagged
+  too, and they're billed 45.455 and 54.545. Trusting the riser would bill 50 each.
+- **Should a rollover's digits be checked against the meter's other readings?** Here they only have
+  to fit the reading before. So `6 digits` typed for a dial of 5 adds 900,000 cubic meters, even if
+  an earlier rollover said 5. The other way is to refuse digits that change without a replacement.
 - **When is a loss suspicious, and who pays for it?** Here it's suspicious above 10% of what its
   meter measured, unless the outline gives a tolerance. It's still shared by the meter's rule.
 - **What if meters were read on different days?** Here nothing is estimated. A meter with no reading

@@ -102,24 +102,29 @@ into text. They hold for every calculation that finishes.
 - A lower reading is accepted only if it's marked as a rollover. Each meter's use is the sum of the
   steps between its own readings in the period, across rollovers and replacements.
 - Each meter has its own sharing rule and tolerance, or else its parent's.
-- A meter that measured less than its children is flagged. Any other with children is flagged exactly
-  when its loss is over its tolerance.
+- A meter that measured less than its children is flagged, where a child that's short itself counts
+  as what its own children used. Any other meter with children is flagged exactly when its loss is
+  over its tolerance.
 
 **Proved of the bill:**
-- The apartments' shares and the owner's add up exactly to what the main meter's readings show.
+- The apartments' shares and the owner's add up exactly to what the main meter's readings show for
+  the period that was asked for.
 - Each apartment gets one statement. It's never billed more for its own use than its meter measured,
   and it's billed all of that if the main meter covers the building's own and common use.
 - Every share is part of the water that one meter's children don't account for. No share is negative,
   or more than that water.
 - No apartment pays for a riser that has only other apartments below it, or for a neighbor's own use.
-- An apartment's share is less than a liter from its exact part under that meter's rule, among the
-  apartments that the meter serves. The owner pays only where the rule gives none of them any weight.
+- An apartment's share is less than a liter from its exact part of what's left after any cut, under
+  that meter's rule and among the apartments that it serves. The owner pays only where the rule gives
+  none of them any weight.
+- A common meter or a riser with nothing to share is on nobody's statement.
 - Nothing is cut unless the main meter measured less than its children. Own and common use are cut
   only once no unexplained water is billed.
-- Sharing is refused only if an apartment has no area.
+- Sharing is never refused if every apartment has an area.
 
-**Proved of the command:** if it finds a mistake in the outline, it prints no report and exits with 1.
-It exits with 2 if reading the input fails, and with 3 if writing the report fails.
+**Proved of the command:** the report is made from all of the input, for the dates that the options
+give. If it finds a mistake in the outline, it prints no report and exits with 1. It exits with 2 if
+reading the input fails, and with 3 if writing the report fails, unless a closed pipe ends it first.
 
 **Checked at run time:** every reading and share has a type that can't hold a negative amount.
 
@@ -128,11 +133,14 @@ It exits with 2 if reading the input fails, and with 3 if writing the report fai
   one. That includes refusing a repeated name, which matters because the proofs know a share's meter
   by its name.
 - The main meter's default rule and tolerance.
+- That an area is asked for just where water is shared by area.
 - That each meter's common or unexplained water is billed exactly once, and who gets a spare liter.
 - The proportions of the cuts on a bill. They're proved only of the function that makes them.
 - The printed text, including the readings that a statement lists.
+- The exit codes for the help and for a wrong option.
 
-The printed tree, shares and readings are compared with a separate model on generated buildings, which
-have rollovers, replacements, readings outside the period, and fractional areas and tolerances. Slips
-are made on each of their lines in turn, and have to be refused with the right line. The built program
-is run on 100,000 apartments, and with nowhere to write its report.
+The printed tree, summary and statements are compared with a separate model on generated buildings,
+which have rollovers, replacements, readings outside the period, and fractional areas and tolerances.
+Slips are made on each of their lines in turn, and have to be refused with the right line. So do stray
+line breaks, and names that read the same. The built program is run on 100,000 apartments, and with
+nowhere to write its output.
