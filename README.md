@@ -122,9 +122,9 @@ into text. They hold for every calculation that finishes.
   only once no unexplained water is billed.
 - Sharing is never refused if every apartment has an area.
 
-**Proved of the command:** the report is made from all of the input, for the dates that the options
-give. If it finds a mistake in the outline, it prints no report and exits with 1. It exits with 2 if
-reading the input fails, and with 3 if writing the report fails, unless a closed pipe ends it first.
+**Proved of the command:** it hands on all of its input, and the dates that the options give. If it
+finds a mistake in the outline, it prints no report and exits with 1. It exits with 2 if reading the
+input fails, and with 3 if writing the report fails, unless a closed pipe ends it first.
 
 **Checked at run time:** every reading and share has a type that can't hold a negative amount.
 
