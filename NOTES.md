@@ -1,39 +1,34 @@
 # Notes
 
 ## Open questions about the spec
-- **What gives way when the main meter measured less than the meters below it?** The shares can't
-  all be billed in full, add up to the main meter's use, and include no negative one. Here the
-  shares are cut, and the owner gets no credit: unexplained water goes first, and then metered water,
-  each in proportion.
-- **Should a riser that measured less than its apartments lower their bills?** Here it doesn't. It's
-  flagged and counts as what its children used, since otherwise a stuck riser would move their water
-  onto the neighbors' bills. That trusts the apartment's meter even against two others. If the main
-  meter shows 100, its two risers 50 each, and their apartments 50 and 60, the main meter is flagged
-  too, and they're billed 45.455 and 54.545. Trusting the riser would bill 50 each.
-- **Should a rollover's digits be checked against the meter's other readings?** Here they only have
-  to fit the reading before. So `6 digits` typed for a dial of 5 adds 900,000 cubic meters, even if
-  an earlier rollover said 5. The other way is to refuse digits that change without a replacement.
-- **When is a loss suspicious, and who pays for it?** Here it's suspicious above 10% of what its
-  meter measured, unless the outline gives a tolerance. It's still shared by the meter's rule.
-- **What if meters were read on different days?** Here nothing is estimated. A meter with no reading
-  on the first or the last day of the period is refused.
+- **Should a period that's been billed keep the entry that it ended on?** Here each run picks the
+  nearest entry afresh, since nothing is saved. Say a bill to April 1 used a reading of March 29, and
+  one of April 2 is added afterward. The next period starts from April 2, so the water between the two
+  is on neither statement's own use, unless the first bill is made again.
 
 ## Rules that must always hold
-1. The apartments' shares and the owner's share add up exactly to the main meter's use.
+1. The apartments' shares and the owner's share add up exactly to the main meter's real use, which is
+   never estimated or taken from other days.
 2. Nobody is billed a negative share.
 3. A lower reading counts as a rollover only when it's marked as one, and a replacement neither adds
-   water nor loses any.
+   water nor loses any. Both are judged against the last real entry, and never against an estimate.
 4. A meter that measured less than its children is flagged, and so is a suspicious loss.
 5. Nobody is billed for more water than a meter accounts for, and I don't pay for a loss on a riser
-   that serves only other apartments.
+   that serves only other apartments. A meter accounts for its count at the end of the period less its
+   count at the start, where a count is the highest total so far, estimates included.
 6. An outline with a mistake in it gives no bills, and I'm told which line to mend.
+7. No meter counts water twice or loses any. Its uses in consecutive periods add up to its use over
+   them all. From its first entry to a real one that has caught up with the estimates, that's exactly
+   what its dials show.
+8. An estimate never passes for a reading, and later entries never change it.
 
 ## Other rules
 - A meter's entries are in date order, with at most one on a day. A replacement counts as that day's
-  reading.
-- A rollover mark is refused if the reading isn't lower than the one before, or if that one doesn't
+  reading, and an `unread` takes up its day too.
+- A window picks the nearest entry of any kind, so an `unread` wins over a reading that's further off.
+- A rollover mark is refused if the reading isn't lower than the last real one, or if that one doesn't
   fit in the digits given. On a meter's first entry the mark has no effect, so old entries can be
-  deleted.
+  deleted, apart from those that an estimate is worked out from or that aren't settled yet.
 - A mistake outside the chosen period is still refused. Only the first mistake found is reported.
 - No two meters or apartments may have the same name, even in a different case, or with different
   spaces or invisible characters. A name has to have something that shows.
@@ -48,4 +43,5 @@
   served used any water.
 - When remainders tie, the spare liter goes to whichever comes first in the outline.
 - A statement leaves out a common meter or a riser that had nothing to share.
-- A reading or a total that's too large to hold, at about 9 × 10^15 cubic meters, is refused.
+- A reading, an estimate or a total that's too large to hold, at about 9 × 10^15 cubic meters, is
+  refused.
