@@ -2,11 +2,11 @@
 import ./amounts { Area, CubicMeters, Percent, Volume }
 import ./mistake { Mistake }
 import ./outline { Block }
-import ./readings { Entry, Period }
+import ./readings { Basis, NotRead, Period, Window }
 import ./syntax { Kind, Rule }
 
 // A meter that doesn't give one of these takes its parent's.
-pub data Policy { rule: Rule = :owner, tolerance: Percent = 10 }
+pub data Policy { rule: Rule = :owner, tolerance: Percent = 10, window: Window = 0 }
 
 pub type Node {
   pub readonly line: Int,
@@ -14,7 +14,7 @@ pub type Node {
   pub readonly name: Text,
   pub readonly area: Area?,
   pub readonly policy: Policy,
-  pub readonly entries: List<Entry>,
+  pub readonly basis: Basis,
   pub readonly measured: Volume,
   pub readonly below: Volume,
   pub readonly children: List<Node>,
@@ -67,28 +67,39 @@ spec fn Node.is_over_tolerance(self, liters: Int) -> Bool {
 
 // Whether this tree has the outline's meters, each in its place, with the use that its own readings
 // show, and with its own settings or else those of the meter above it.
-pub spec fn Node.is_measure_of(self, block: Block, period: Period, inherited: Policy) -> Bool {
+pub spec fn Node.is_measure_of(self, block: Block, period: Period, above: Policy?) -> Bool {
+  inherited = above else Policy {}
   @line == block.line
     and @kind == block.kind
     and @name == block.name
     and @area == block.area
     and @policy.rule == (block.rule else inherited.rule)
     and @policy.tolerance == (block.tolerance else inherited.tolerance)
-    and block.history.shows(period, @measured.units)
+    and @policy.window == (block.window else inherited.window)
+    and block.history.counts(
+      period,
+      if above is none { 0 } else { @policy.window },
+      @measured.units,
+    )
     and @children.size == block.children.size
     and every at, child in @children { child.is_measure_of(block.children[at], period, @policy) }
 }
 
-pub fn measure(block: Block, period: Period, inherited: Policy = Policy {}) -> Node {
-  claim if succeeds { result.is_measure_of(block, period, inherited) }
+// `above` is the parent's policy, which the main meter doesn't have.
+pub fn measure(block: Block, period: Period, above: Policy? = none) -> Node {
+  claim if succeeds { result.is_measure_of(block, period, above) }
 
-  usage = block.history.usage(period) catch e {
-    fail Mistake { line: block.line, message: "{block.name} has no reading on {e.date}" }
-  }
-
+  inherited = above else Policy {}
   policy = Policy {
     rule: block.rule else inherited.rule,
     tolerance: block.tolerance else inherited.tolerance,
+    window: block.window else inherited.window,
+  }
+
+  // The main meter hands its window down, but needs both exact days itself.
+  window: Window = if above is none { 0 } else { policy.window }
+  usage = block.history.usage(period, window) catch e {
+    fail Mistake { line: block.line, message: not_read_message(block.name, window, e) }
   }
 
   var children = List<Node>(), below: Volume = 0
@@ -113,10 +124,20 @@ pub fn measure(block: Block, period: Period, inherited: Policy = Policy {}) -> N
     name: block.name,
     area: block.area,
     policy,
-    entries: usage.entries,
+    basis: usage.basis,
     measured: usage.water,
     below,
     children,
     apartment_count,
+  }
+}
+
+fn not_read_message(name: Str, window: Window, reason: NotRead) -> Text {
+  match reason {
+    :no_entry_near(date) if window == 0 => "{name} has no reading on {date}"
+    :no_entry_near(date) =>
+      "{name} has no reading within {window.with_noun("day", "days")} of {date}"
+    :one_entry_for_both(date) =>
+      "{name} has the same entry, of {date}, nearest to both ends of the period"
   }
 }

@@ -66,3 +66,26 @@ test "children whose use doesn't fit in a total are refused" {
     "meter M = 1\n  meter A = 9000000000000000\n  meter B = 9000000000000000"
   ) fails Mistake { line: 1, message: "the use below M is too large to add up" }
 }
+
+test "a window holds for the meters below, until one gives its own" {
+  late = "    apartment 1\n      reading 2026-01-01 0\n      reading 2026-02-03 7"
+  expect building("meter M = 7\n  meter A = 7\n{late}\n  window 2 days").children[0].below == 7
+  expect building(
+    "meter M = 7\n  window 2 days\n  meter A = 7\n    window 1 day\n{late}"
+  ) fails Mistake { line: 9, message: "1 has no reading within 1 day of 2026-02-01" }
+}
+
+test "the main meter needs both exact days, whatever its window" {
+  expect building(
+    "meter M\n window 5 days\n reading 2026-01-01 0\n reading 2026-02-02 1"
+  ) fails Mistake { line: 1, message: "M has no reading on 2026-02-01" }
+}
+
+test "a meter with one entry for both ends is refused at its heading" {
+  expect building(
+    "meter M = 1\n  window 31 days\n  meter A\n    reading 2026-01-15 0"
+  ) fails Mistake {
+    line: 5,
+    message: "A has the same entry, of 2026-01-15, nearest to both ends of the period",
+  }
+}

@@ -2,7 +2,7 @@
 import ./amounts { Area, Percent }
 import ./mistake { Mistake }
 import ./names
-import ./readings { History }
+import ./readings { History, Window }
 import ./syntax { Kind, Line, Rule }
 
 // A meter or an apartment as it was written. A setting that it doesn't give is none.
@@ -13,6 +13,7 @@ pub type Block {
   pub readonly history: History,
   pub readonly rule: Rule? = none,
   pub readonly tolerance: Percent? = none,
+  pub readonly window: Window? = none,
   pub readonly area: Area? = none,
   pub readonly children: List<Block> = [],
 }
@@ -54,6 +55,7 @@ fn parse_block(heading: Line, kind: Kind, name: Str, lines: [Line], edit next: I
       :entry(entry) => block.history.add(entry) catch e { fail mistake_at(line, e.message()) }
       :share(rule) => set_once(edit block.rule, rule, line)
       :tolerance(percent) => set_once(edit block.tolerance, percent, line)
+      :window(days) => set_once(edit block.window, days, line)
       :area(area) => set_once(edit block.area, area, line)
     }
   }
@@ -65,7 +67,7 @@ fn belongs_in(kind: Kind, content: syntax.Content) -> Bool {
   match content {
     :entry(_) => true
     :area(_) => kind == :apartment
-    :heading(_, _) | :share(_) | :tolerance(_) => kind == :meter
+    :heading(_, _) | :share(_) | :tolerance(_) | :window(_) => kind == :meter
   }
 }
 

@@ -50,9 +50,11 @@ test "indentation that could mean two things is refused" {
 
 test "a line that would have no effect is refused" {
   expect refusal("meter M\n area 5") == "2: only an apartment has an area"
-  line = each("meter X", "apartment 2", "share owner", "tolerance 1%")
+  line = each("meter X", "apartment 2", "share owner", "tolerance 1%", "window 1 day")
   expect refusal("meter M\n apartment 1\n  {line}").starts_with("3: an apartment holds only")
   expect refusal("meter M\n share owner\n share equally") == "3: the block already has this setting"
+  expect refusal("meter M\n window 0 days\n window 1 day")
+    == "3: the block already has this setting"
 }
 
 test "a name can't be used twice" {

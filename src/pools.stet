@@ -3,10 +3,10 @@ part proofs/pools
 
 import ./amounts { Area, CubicMeters, Volume }
 import ./balance { Node }
-import ./readings { Entry }
+import ./readings { Basis }
 import ./syntax { Rule }
 
-pub data Apartment { line: Int, name: Text, area: Area?, entries: List<Entry>, used: Volume }
+pub data Apartment { line: Int, name: Text, area: Area?, basis: Basis, used: Volume }
 
 // The apartments at or below a node, in the outline's order.
 pub spec fn apartments_under(node: Node) -> [Apartment] {
@@ -19,7 +19,7 @@ pub spec fn apartments_under(node: Node) -> [Apartment] {
       line: node.line,
       name: node.name,
       area: node.area,
-      entries: node.entries,
+      basis: node.basis,
       used: node.measured,
     },
   ]
@@ -212,7 +212,7 @@ fn Found.add(edit self, node: Node, parent_serves: Span) {
       line: node.line,
       name: node.name,
       area: node.area,
-      entries: node.entries,
+      basis: node.basis,
       used: node.measured,
     })
   }

@@ -111,13 +111,41 @@ pub fn History.add(edit self, entry: Entry) {
 
 pub data Period { from: time.Date, to: time.Date } where from < to
 
-// What a meter measured in a period, and the entries that show it.
-pub data Usage { water: Volume, entries: List<Entry> }
+// How many days an entry may be from the end of a period that it stands for.
+pub type Window = Int where 0 <= it <= 31
 
-pub data NotRead { date: time.Date }
+// What a meter's use rests on, for the report to show.
+pub data Basis {
+  days: Period,  // the dates of its starting and ending entries
+  entries: List<Entry>,
+}
 
-spec fn History.is_read_on(self, date: time.Date) -> Bool {
-  any point in @points { point.entry.date == date }
+// What a meter measured in a period.
+pub data Usage { water: Volume, basis: Basis }
+
+pub type NotRead = no_entry_near(time.Date) | one_entry_for_both(time.Date)
+
+fn days_between(from: time.Date, to: time.Date) -> Int { Int(to.day_number()) - from.day_number() }
+
+spec fn days_off(point: Point, date: time.Date) -> Int {
+  max(
+    point.entry.date.day_number() - date.day_number(),
+    date.day_number() - point.entry.date.day_number(),
+  )
+}
+
+// Whether this entry is in the window, and is the nearest to the date, or the earlier on a tie.
+spec fn History.stands_for(self, at: Int, date: time.Date, window: Int) -> Bool {
+  if not 0 <= at < @points.size { return false }
+  distance = days_off(@points[at], date)
+  distance <= window
+    and (every i in 0..at { days_off(@points[i], date) > distance })
+    and (every i in at..@points.size { days_off(@points[i], date) >= distance })
+}
+
+// Whether the period starts and ends at these two entries.
+spec fn History.spans(self, period: Period, window: Int, first: Int, last: Int) -> Bool {
+  first != last and @stands_for(first, period.from, window) and @stands_for(last, period.to, window)
 }
 
 // Adds up the water from each entry to the next, without looking at the running totals.
@@ -133,8 +161,18 @@ proof fn totals_add_up(history: History, first: Int, last: Int) {
     == liters_between(history.points, first, last)
 }
 
-fn History.position(self, date: time.Date) -> Int {
-  @points.find_where(point => point.entry.date == date) else fail NotRead { date }
+fn History.position(self, date: time.Date, window: Window) -> Int {
+  claim if succeeds { @stands_for(result, date, window) }
+  claim if fails {
+    every point in @points { days_off(point, date) > window }
+  }
+
+  nearest = @points.find_min_by(point => days_between(date, point.entry.date).abs())
+  if nearest is some(at) and days_between(date, @points[at].entry.date).abs() <= window {
+    return at
+  }
+
+  fail NotRead.no_entry_near(date)
 }
 
 // Whether the steps from the period's first day to its last add up to this many liters.
@@ -148,15 +186,33 @@ pub spec fn History.shows(self, period: Period, liters: Int) -> Bool {
   }
 }
 
-pub fn History.usage(self, period: Period) -> Usage {
-  claim succeeds == (@is_read_on(period.from) and @is_read_on(period.to))
-  claim if succeeds { @shows(period, result.water.units) }
+// Whether the meter counted this many liters between the entries that stand for the period's ends.
+pub spec fn History.counts(self, period: Period, window: Int, liters: Int) -> Bool {
+  any first in 0..@points.size {
+    any last in 0..@points.size {
+      @spans(period, window, first, last) and liters == liters_between(@points, first, last)
+    }
+  }
+}
 
-  first = @position(period.from)
-  last = @position(period.to)
+pub fn History.usage(self, period: Period, window: Window = 0) -> Usage {
+  claim succeeds == any first in 0..@points.size {
+    any last in 0..@points.size { @spans(period, window, first, last) }
+  }
+
+  claim if succeeds { @counts(period, window, result.water.units) }
+
+  first = @position(period.from, window)
+  last = @position(period.to, window)
+  start = @points[first]
+  end = @points[last]
+  if first == last { fail NotRead.one_entry_for_both(start.entry.date) }
   proof totals_add_up(self, first, last)
   Usage {
-    water: @points[last].total - @points[first].total,
-    entries: @points[first..=last].map(point => point.entry),
+    water: end.total - start.total,
+    basis: Basis {
+      days: Period { from: start.entry.date, to: end.entry.date },
+      entries: @points[first..=last].map(point => point.entry),
+    },
   }
 }

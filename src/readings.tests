@@ -42,7 +42,7 @@ test "a replacement joins the old meter's use to the new one's" {
   expect water(entries, 1, 9) == 17.5
   expect water(entries, 1, 2) == 15
   expect water(entries, 2, 9) == 2.5
-  expect water(entries, 1, 4) fails NotRead { date: day(4) }
+  expect water(entries, 1, 4) fails NotRead.no_entry_near(day(4))
 }
 
 test "entries have to be in order, one for each day" {
@@ -57,6 +57,26 @@ test "a total that doesn't fit is refused" {
     Entry { date: day(2), dial: huge, new_meter: 0 },
     Entry { date: day(3), dial: huge },
   ]) fails :too_much_water
+}
+
+// The days of the entries that stand for a period, on a meter that's read on the 5th, 11th and
+// 20th.
+fn days_used(from: Int, to: Int, window: Window) -> (Int, Int) {
+  history = history_of([5, 11, 20].map(number => Entry { date: day(number), dial: 0 }))
+  days = history.usage(Period { from: day(from), to: day(to) }, window).basis.days
+  (days.from.day, days.to.day)
+}
+
+test "each end takes the nearest entry in the window, and the earlier on a tie" {
+  expect days_used(8, 23, 3) == (5, 20)
+  expect days_used(9, 16, 31) == (11, 20)
+  expect days_used(2, 11, 3) == (5, 11)
+  expect days_used(1, 11, 3) fails NotRead.no_entry_near(day(1))
+  expect days_used(5, 24, 3) fails NotRead.no_entry_near(day(24))
+}
+
+test "one entry can't stand for both ends, even if another is in the window" {
+  expect days_used(10, 12, 31) fails NotRead.one_entry_for_both(day(11))
 }
 
 type Liters = Int where 0 <= it < 10_000

@@ -58,7 +58,7 @@ pub fn for_apartment(statement: billing.Statement) -> Text {
   }
 
   heading = "Statement for {apartment.name}{area}"
-  page(heading, apartment.entries, statement.charges, pool => rule_phrase(pool.rule))
+  page(heading, apartment.basis.entries, statement.charges, pool => rule_phrase(pool.rule))
 }
 
 pub fn for_owner(charges: [Charge]) -> Text {

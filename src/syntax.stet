@@ -3,7 +3,7 @@ import time
 import unicode
 import ./amounts { Area, Percent, Volume }
 import ./mistake { Mistake }
-import ./readings { Digits, Entry }
+import ./readings { Digits, Entry, Window }
 
 pub type Kind = meter | apartment
 
@@ -15,6 +15,7 @@ pub type Content =
   | entry(Entry)
   | share(Rule)
   | tolerance(Percent)
+  | window(Window)
   | area(Area)
 
 pub data Line { number: Int, indent: Text, content: Content }
@@ -66,11 +67,13 @@ fn parse_content(words: [Str]) -> Content {
     })
     "tolerance" => :tolerance(amounts.parse_percent(rest.join(" "))
       else fail BadLine { message: "expected a tolerance from 0% to 100%, as in `tolerance 7.5%`" })
+    "window" => :window(parse_window(rest)
+      else fail BadLine { message: "expected a window from 0 to 31 days, as in `window 5 days`" })
     "area" => :area(amounts.parse_area(rest.join(" ")) else fail BadLine {
       message: "expected an area above 0 with at most two decimal places, as in `area 54.5`",
     })
     else => fail BadLine {
-      message: "expected meter, apartment, reading, replaced, share, tolerance or area, "
+      message: "expected meter, apartment, reading, replaced, share, tolerance, window or area, "
         + "but found `{words[0]}`",
     }
   }
@@ -87,6 +90,11 @@ table parse_rule(text: Str) -> Rule? {
   "by area" => :by_area
   "owner"   => :owner
   else      => none
+}
+
+fn parse_window(words: [Str]) -> Window? {
+  [number, "day" | "days"] = words else return none
+  Window.of(try number.parse_digits(10))
 }
 
 fn parse_reading(words: [Str]) -> Entry {

@@ -24,6 +24,9 @@ test "settings" {
   expect content("share by area") == :share(:by_area)
   expect content("share owner") == :share(:owner)
   expect content("tolerance 7.5%") == :tolerance(7.5)
+  expect content("window 0 days") == :window(0) and content("window 31 days") == :window(31)
+  expect content("window 1 {each("day", "days")}") == :window(1)
+  expect content("window 5 day") == :window(5)
   expect content("area 54.5") == :area(54.5)
 }
 
@@ -45,6 +48,14 @@ test "a line that can't be read is refused with its number" {
     "share",
     "share by rooms",
     "tolerance 5",
+    "window 5",
+    "window days",
+    "window 32 days",
+    "window -1 days",
+    "window +1 day",
+    "window 1.5 days",
+    "window 1 week",
+    "window 5 days late",
     "area 5 4",
   )
   expect parse_lines("\n{line}") fails Mistake { line: 2, .. }
