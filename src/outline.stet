@@ -52,7 +52,7 @@ fn parse_block(heading: Line, kind: Kind, name: Str, lines: [Line], edit next: I
     match line.content {
       :heading(child_kind, child_name) =>
         block.children.push(parse_block(line, child_kind, child_name, lines, edit next))
-      :entry(entry) => block.history.add(entry) catch e { fail mistake_at(line, e.message()) }
+      :reading(reading) => block.history.add(reading) catch e { fail mistake_at(line, e.message()) }
       :share(rule) => set_once(edit block.rule, rule, line)
       :tolerance(percent) => set_once(edit block.tolerance, percent, line)
       :window(days) => set_once(edit block.window, days, line)
@@ -65,7 +65,7 @@ fn parse_block(heading: Line, kind: Kind, name: Str, lines: [Line], edit next: I
 
 fn belongs_in(kind: Kind, content: syntax.Content) -> Bool {
   match content {
-    :entry(_) => true
+    :reading(_) => true
     :area(_) => kind == :apartment
     :heading(_, _) | :share(_) | :tolerance(_) | :window(_) => kind == :meter
   }

@@ -6,7 +6,7 @@ import ./amounts { CubicMeters, Volume }
 pub type Digits = Int where 1 <= it <= 15
 
 // What was written down at one visit to a meter.
-pub data Entry {
+pub data Reading {
   date: time.Date,
   dial: Volume,               // At a replacement, this is the old meter's last reading.
   rollover: Digits? = none,   // The dial, which has this many digits, has passed zero.
@@ -14,7 +14,7 @@ pub data Entry {
 }
 
 // The reading that the next entry counts from.
-pub fn Entry.resumes_at(self) -> Volume {
+pub fn Reading.resumes_at(self) -> Volume {
   claim if @new_meter is some(start) { result == start } else { result == @dial }
 
   @new_meter else @dial
@@ -48,19 +48,19 @@ fn full_turn(digits: Digits) -> CubicMeters {
 }
 
 // Whether an entry can come after a dial showed `previous`.
-spec fn can_follow(previous: Volume, entry: Entry) -> Bool {
+spec fn can_follow(previous: Volume, entry: Reading) -> Bool {
   match entry.rollover {
     none => entry.dial >= previous
     some(digits) => entry.dial < previous and previous.units < 1000 * Int(10).power(digits)
   }
 }
 
-spec fn liters_since(previous: Volume, entry: Entry) -> Int {
+spec fn liters_since(previous: Volume, entry: Reading) -> Int {
   turn = if entry.rollover is some(digits) { 1000 * Int(10).power(digits) } else { 0 }
   entry.dial.units - previous.units + turn
 }
 
-fn water_since(previous: Volume, entry: Entry) -> Volume {
+fn water_since(previous: Volume, entry: Reading) -> Volume {
   claim succeeds == can_follow(previous, entry)
   claim if succeeds { result.units == liters_since(previous, entry) }
 
@@ -76,7 +76,7 @@ fn water_since(previous: Volume, entry: Entry) -> Volume {
 }
 
 // An entry, with all the water that has passed since the meter's first one.
-pub data Point { entry: Entry, total: Volume }
+pub data Point { entry: Reading, total: Volume }
 
 spec fn is_next(earlier: Point, later: Point) -> Bool {
   previous = earlier.entry.resumes_at()
@@ -97,7 +97,7 @@ pub type History { pub readonly points: List<Point> = [] }
 
 pub fn History.new() -> History { History {} }
 
-pub fn History.add(edit self, entry: Entry) {
+pub fn History.add(edit self, entry: Reading) {
   claim if succeeds {
     @points.map(point => point.entry) == (old @points).map(point => point.entry) + [entry]
   }
@@ -117,7 +117,7 @@ pub type Window = Int where 0 <= it <= 31
 // What a meter's use rests on, for the report to show.
 pub data Basis {
   days: Period,  // the dates of its starting and ending entries
-  entries: List<Entry>,
+  entries: List<Reading>,
 }
 
 // What a meter measured in a period.

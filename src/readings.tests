@@ -1,18 +1,18 @@
 fn day(number: Int) -> time.Date { time.Date.of(2026, 1, number) else panic("a day in January") }
 
-fn history_of(entries: [Entry]) -> History {
+fn history_of(entries: [Reading]) -> History {
   var history = History()
   for entry in entries { history.add(entry) }
   history
 }
 
-fn water(entries: [Entry], from: Int, to: Int) -> Volume {
+fn water(entries: [Reading], from: Int, to: Int) -> Volume {
   history_of(entries).usage(Period { from: day(from), to: day(to) }).water
 }
 
 // The water between a reading on the first day and an entry on the second.
 fn water_after(previous: Volume, dial: Volume, rollover: Digits? = none) -> Volume {
-  water([Entry { date: day(1), dial: previous }, Entry { date: day(2), dial, rollover }], 1, 2)
+  water([Reading { date: day(1), dial: previous }, Reading { date: day(2), dial, rollover }], 1, 2)
 }
 
 test "use is the difference between two readings" {
@@ -34,10 +34,10 @@ test "a mark that doesn't fit the readings is refused" {
 
 test "a replacement joins the old meter's use to the new one's" {
   entries = [
-    Entry { date: day(1), dial: 990 },
-    Entry { date: day(2), dial: 5, rollover: 3, new_meter: 400 },
-    Entry { date: day(3), dial: 402, new_meter: 0.5 },
-    Entry { date: day(9), dial: 1 },
+    Reading { date: day(1), dial: 990 },
+    Reading { date: day(2), dial: 5, rollover: 3, new_meter: 400 },
+    Reading { date: day(3), dial: 402, new_meter: 0.5 },
+    Reading { date: day(9), dial: 1 },
   ]
   expect water(entries, 1, 9) == 17.5
   expect water(entries, 1, 2) == 15
@@ -46,23 +46,23 @@ test "a replacement joins the old meter's use to the new one's" {
 }
 
 test "entries have to be in order, one for each day" {
-  first = Entry { date: day(2), dial: 1 }
-  expect history_of([first, Entry { date: day(each(1, 2)), dial: 2 }]) fails :not_later(_)
+  first = Reading { date: day(2), dial: 1 }
+  expect history_of([first, Reading { date: day(each(1, 2)), dial: 2 }]) fails :not_later(_)
 }
 
 test "a total that doesn't fit is refused" {
   huge: Volume = 9_000_000_000_000_000
   expect history_of([
-    Entry { date: day(1), dial: 0 },
-    Entry { date: day(2), dial: huge, new_meter: 0 },
-    Entry { date: day(3), dial: huge },
+    Reading { date: day(1), dial: 0 },
+    Reading { date: day(2), dial: huge, new_meter: 0 },
+    Reading { date: day(3), dial: huge },
   ]) fails :too_much_water
 }
 
 // The days of the entries that stand for a period, on a meter that's read on the 5th, 11th and
 // 20th.
 fn days_used(from: Int, to: Int, window: Window) -> (Int, Int) {
-  history = history_of([5, 11, 20].map(number => Entry { date: day(number), dial: 0 }))
+  history = history_of([5, 11, 20].map(number => Reading { date: day(number), dial: 0 }))
   days = history.usage(Period { from: day(from), to: day(to) }, window).basis.days
   (days.from.day, days.to.day)
 }
@@ -87,10 +87,10 @@ test "a dial that's watched as it turns gives back the water that flowed" (
   visits: List<Visit>,
 ) {
   var date = day(1), shown: Int = start, flowed = 0
-  var history = history_of([Entry { date, dial: CubicMeters.units(shown) }])
+  var history = history_of([Reading { date, dial: CubicMeters.units(shown) }])
   for visit in visits {
     date = date.plus_days(1) else panic("a date in range")
-    history.add(Entry {
+    history.add(Reading {
       date,
       dial: CubicMeters.units((shown + visit.flow) % 10_000),
       rollover: if shown + visit.flow >= 10_000 { 1 } else { none },

@@ -4,7 +4,7 @@ import ./amounts { CubicMeters }
 import ./billing { Bill, Charge }
 import ./names
 import ./pools { Pool, Source }
-import ./readings { Entry }
+import ./readings { Reading }
 import ./syntax { Rule }
 
 pub fn summary(bill: Bill) -> Text {
@@ -79,7 +79,7 @@ table rule_phrase(rule: Rule) -> Text {
 }
 
 // `reason` says why a part of a shared pool is on this statement.
-fn page(heading: Str, entries: [Entry], charges: [Charge], reason: fn(Pool) -> Text) -> Text {
+fn page(heading: Str, entries: [Reading], charges: [Charge], reason: fn(Pool) -> Text) -> Text {
   var rows: List<List<Text>> = entries.map(entry => ["  {describe_entry(entry)}"])
   for source in Source.all {
     for charge in charges {
@@ -109,7 +109,7 @@ fn describe_pool(pool: Pool, reason: Str) -> Text {
   }
 }
 
-fn describe_entry(entry: Entry) -> Text {
+fn describe_entry(entry: Reading) -> Text {
   rollover = if entry.rollover is some(digits) { " after a {digits}-digit rollover" } else { "" }
   replacement = if entry.new_meter is some(start) { ", replaced by a meter at {start}" } else { "" }
   "{entry.date} read {entry.dial}{rollover}{replacement}"

@@ -3,7 +3,7 @@ import time
 import unicode
 import ./amounts { Area, Percent, Volume }
 import ./mistake { Mistake }
-import ./readings { Digits, Entry, Window }
+import ./readings { Digits, Reading, Window }
 
 pub type Kind = meter | apartment
 
@@ -12,7 +12,7 @@ pub type Rule = equally | by_use | by_area | owner
 
 pub type Content =
   | heading(Kind, Text)
-  | entry(Entry)
+  | reading(Reading)
   | share(Rule)
   | tolerance(Percent)
   | window(Window)
@@ -60,8 +60,8 @@ fn parse_content(words: [Str]) -> Content {
   match words[0] {
     "meter" => :heading(:meter, parse_name(rest))
     "apartment" => :heading(:apartment, parse_name(rest))
-    "reading" => :entry(parse_reading(rest))
-    "replaced" => :entry(parse_replacement(rest))
+    "reading" => :reading(parse_reading(rest))
+    "replaced" => :reading(parse_replacement(rest))
     "share" => :share(parse_rule(rest.join(" ")) else fail BadLine {
       message: "expected `share equally`, `share by use`, `share by area` or `share owner`",
     })
@@ -97,10 +97,10 @@ fn parse_window(words: [Str]) -> Window? {
   Window.of(try number.parse_digits(10))
 }
 
-fn parse_reading(words: [Str]) -> Entry {
+fn parse_reading(words: [Str]) -> Reading {
   match words {
     [date, dial] => parse_entry(date, dial)
-    [date, dial, "rollover", digits, "digits"] => Entry {
+    [date, dial, "rollover", digits, "digits"] => Reading {
       ..parse_entry(date, dial),
       rollover: parse_digits(digits),
     }
@@ -110,13 +110,13 @@ fn parse_reading(words: [Str]) -> Entry {
   }
 }
 
-fn parse_replacement(words: [Str]) -> Entry {
+fn parse_replacement(words: [Str]) -> Reading {
   match words {
-    [date, "old", dial, "new", start] => Entry {
+    [date, "old", dial, "new", start] => Reading {
       ..parse_entry(date, dial),
       new_meter: parse_dial(start),
     }
-    [date, "old", dial, "rollover", digits, "digits", "new", start] => Entry {
+    [date, "old", dial, "rollover", digits, "digits", "new", start] => Reading {
       ..parse_entry(date, dial),
       rollover: parse_digits(digits),
       new_meter: parse_dial(start),
@@ -128,8 +128,8 @@ fn parse_replacement(words: [Str]) -> Entry {
   }
 }
 
-fn parse_entry(date: Str, dial: Str) -> Entry {
-  Entry {
+fn parse_entry(date: Str, dial: Str) -> Reading {
+  Reading {
     date: time.Date.parse(date)
       else fail BadLine { message: "expected a date such as 2026-03-31, but found `{date}`" },
     dial: parse_dial(dial),

@@ -9,13 +9,13 @@ test "lines keep their numbers and indents, past comments and blank lines" {
 
 test "readings and replacements" {
   date = time.Date.of(2026, 3, 31) else panic("that's a date")
-  expect content("reading 2026-03-31 12.5") == :entry(Entry { date, dial: 12.5 })
+  expect content("reading 2026-03-31 12.5") == :reading(Reading { date, dial: 12.5 })
   expect content("reading 2026-03-31 12.5 rollover 5 digits")
-    == :entry(Entry { date, dial: 12.5, rollover: 5 })
+    == :reading(Reading { date, dial: 12.5, rollover: 5 })
   expect content("replaced 2026-03-31 old 12.5 new 1")
-    == :entry(Entry { date, dial: 12.5, new_meter: 1 })
+    == :reading(Reading { date, dial: 12.5, new_meter: 1 })
   expect content("replaced 2026-03-31 old 12.5 rollover 4 digits new 1")
-    == :entry(Entry { date, dial: 12.5, rollover: 4, new_meter: 1 })
+    == :reading(Reading { date, dial: 12.5, rollover: 4, new_meter: 1 })
 }
 
 test "settings" {
