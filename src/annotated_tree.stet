@@ -35,7 +35,8 @@ fn add_rows(edit rows: List<List<Text>>, node: Node, period: Period, branch: Str
 fn notes_on(node: Node, period: Period) -> List<Text> {
   var notes = List<Text>()
   if node.kind == :meter and node.children.is_empty() { notes.push("common use") }
-  match node.flag() {
+  flag = node.flag()
+  match flag {
     some(:less_than_children(water)) => notes.push("!! measured {water} less than its children")
     some(:suspicious_loss(water)) => notes.push(loss_note(node, water))
     none => {}
@@ -43,7 +44,13 @@ fn notes_on(node: Node, period: Period) -> List<Text> {
 
   days = node.basis.days
   if days != period { notes.push("{days.from} to {days.to}") }
+  if node.basis.is_estimated { notes.push("estimated") }
+  if flag is not none and has_estimates_below(node) { notes.push("estimates below") }
   notes
+}
+
+fn has_estimates_below(node: Node) -> Bool {
+  node.children.any(child => child.basis.is_estimated or has_estimates_below(child))
 }
 
 fn loss_note(node: Node, loss: Volume) -> Text {

@@ -42,6 +42,8 @@ fn mistake_at(line: Line, message: Str) -> Mistake { Mistake { line: line.number
 fn parse_block(heading: Line, kind: Kind, name: Str, lines: [Line], edit next: Int) -> Block {
   var block = Block { line: heading.number, kind, name, history: History() }
   body_start = next
+  is_main = body_start == 1
+  var first_unread: Int? = none  // Its line is refused if a child turns up later.
   while lines.get(next) is some(line) and line.indent.size > heading.indent.size {
     if line.indent != lines[body_start].indent or not line.indent.starts_with(heading.indent) {
       fail mistake_at(line, "the indentation doesn't line up with the lines above")
@@ -50,9 +52,16 @@ fn parse_block(heading: Line, kind: Kind, name: Str, lines: [Line], edit next: I
     if not belongs_in(kind, line.content) { fail mistake_at(line, misplaced_message(kind)) }
     next += 1
     match line.content {
-      :heading(child_kind, child_name) =>
+      :heading(child_kind, child_name) => {
+        if first_unread is some(number) { fail has_to_be_read(number) }
         block.children.push(parse_block(line, child_kind, child_name, lines, edit next))
+      }
       :reading(reading) => block.history.add(reading) catch e { fail mistake_at(line, e.message()) }
+      :unread(date, estimate) => {
+        if is_main or not block.children.is_empty() { fail has_to_be_read(line.number) }
+        block.history.add_unread(date, estimate) catch e { fail mistake_at(line, e.message()) }
+        first_unread = first_unread else line.number
+      }
       :share(rule) => set_once(edit block.rule, rule, line)
       :tolerance(percent) => set_once(edit block.tolerance, percent, line)
       :window(days) => set_once(edit block.window, days, line)
@@ -63,9 +72,13 @@ fn parse_block(heading: Line, kind: Kind, name: Str, lines: [Line], edit next: I
   block
 }
 
+fn has_to_be_read(line: Int) -> Mistake {
+  Mistake { line, message: "the main meter, or a meter with children, can't be `unread`" }
+}
+
 fn belongs_in(kind: Kind, content: syntax.Content) -> Bool {
   match content {
-    :reading(_) => true
+    :reading(_) | :unread(_, _) => true
     :area(_) => kind == :apartment
     :heading(_, _) | :share(_) | :tolerance(_) | :window(_) => kind == :meter
   }

@@ -26,7 +26,8 @@ test "a line belongs to the block that it's indented under, even after a child" 
       share by area
       tolerance 5%
     """)
-  expect root.history.points.map(point => point.entry.dial.units) == [1000, 3000]
+  entries = root.history.points.map(point => point.entry)
+  expect entries is [:real(first), :real(second)] and first.dial == 1 and second.dial == 3
   expect root.rule == :by_area and root.tolerance == 5
   expect root.children[0].area == 40 and root.children[0].history.points.size == 1
 }
@@ -91,4 +92,18 @@ test "names that differ only in what can't be seen are the same name" {
 
 test "a name has to show" {
   expect refusal("meter M\n apartment {each("\u{a0}", "\u{200e}")}") == "2: the name is missing"
+}
+
+test "only a meter with no children can be unread, and never the main one" {
+  refused = "the main meter, or a meter with children, can't be `unread`"
+  entries = "  reading 2026-01-01 0\n  unread 2026-02-01 estimate 1\n  unread 2026-03-01 estimate 1"
+  expect refusal("meter M\n {each("meter", "apartment")} A\n{entries}") == "accepted"
+  expect refusal("# note\nmeter M\n{entries}") == "4: {refused}"
+  expect refusal("meter M\n meter A\n{entries}\n  meter B") == "4: {refused}"
+  expect refusal("meter M\n meter A\n  apartment B\n{entries}") == "5: {refused}"
+}
+
+test "a first entry can't be unread" {
+  expect refusal("meter M\n meter A\n  unread 2026-01-01 estimate 1")
+    == "3: a meter's first entry can't be `unread`"
 }

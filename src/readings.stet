@@ -1,4 +1,4 @@
-// One meter's readings and replacements, and the water that they add up to.
+// One meter's readings, replacements and estimates, and the water that they add up to.
 import time
 import ./amounts { CubicMeters, Volume }
 
@@ -20,11 +20,22 @@ pub fn Reading.resumes_at(self) -> Volume {
   @new_meter else @dial
 }
 
+// An unread entry holds an estimate of the water that was used since the entry before.
+pub type Entry = real(Reading) | unread(time.Date, Volume)
+
+pub fn Entry.date(self) -> time.Date {
+  match self {
+    :real(reading) => reading.date
+    :unread(date, _) => date
+  }
+}
+
 pub type Refusal =
   | not_later(time.Date)
   | unmarked_drop(Volume)
   | needless_rollover(Volume)
   | dial_too_short(Volume)
+  | unread_first
   | too_much_water
 
 pub fn Refusal.message(self) -> Text {
@@ -37,6 +48,7 @@ pub fn Refusal.message(self) -> Text {
     :needless_rollover(previous) =>
       "the reading is marked as a rollover, but isn't lower than the one before, {previous}"
     :dial_too_short(previous) => "the reading before, {previous}, doesn't fit in so few digits"
+    :unread_first => "a meter's first entry can't be `unread`"
     :too_much_water => "the meter's use is too large to add up"
   }
 }
@@ -47,66 +59,132 @@ fn full_turn(digits: Digits) -> CubicMeters {
   CubicMeters(Int(10).pow(digits))
 }
 
-// Whether an entry can come after a dial showed `previous`.
-spec fn can_follow(previous: Volume, entry: Reading) -> Bool {
-  match entry.rollover {
-    none => entry.dial >= previous
-    some(digits) => entry.dial < previous and previous.units < 1000 * Int(10).power(digits)
+// Whether a reading can come after a dial showed `previous`.
+spec fn can_follow(previous: Volume, reading: Reading) -> Bool {
+  match reading.rollover {
+    none => reading.dial >= previous
+    some(digits) => reading.dial < previous and previous.units < 1000 * Int(10).power(digits)
   }
 }
 
-spec fn liters_since(previous: Volume, entry: Reading) -> Int {
-  turn = if entry.rollover is some(digits) { 1000 * Int(10).power(digits) } else { 0 }
-  entry.dial.units - previous.units + turn
+spec fn liters_since(previous: Volume, reading: Reading) -> Int {
+  turn = if reading.rollover is some(digits) { 1000 * Int(10).power(digits) } else { 0 }
+  reading.dial.units - previous.units + turn
 }
 
-fn water_since(previous: Volume, entry: Reading) -> Volume {
-  claim succeeds == can_follow(previous, entry)
-  claim if succeeds { result.units == liters_since(previous, entry) }
+fn water_since(previous: Volume, reading: Reading) -> Volume {
+  claim succeeds == can_follow(previous, reading)
+  claim if succeeds { result.units == liters_since(previous, reading) }
 
-  digits = entry.rollover else {
-    if entry.dial < previous { fail Refusal.unmarked_drop(previous) }
-    return entry.dial - previous
+  digits = reading.rollover else {
+    if reading.dial < previous { fail Refusal.unmarked_drop(previous) }
+    return reading.dial - previous
   }
 
-  if entry.dial >= previous { fail Refusal.needless_rollover(previous) }
+  if reading.dial >= previous { fail Refusal.needless_rollover(previous) }
   turn = full_turn(digits)
   if previous >= turn { fail Refusal.dial_too_short(previous) }
-  turn - previous + entry.dial
+  turn - previous + reading.dial
 }
 
-// An entry, with all the water that has passed since the meter's first one.
-pub data Point { entry: Reading, total: Volume }
+// An entry, with the water that has passed since the meter's first one.
+pub data Point {
+  entry: Entry,
+  total: Volume,   // what the dials show, plus any estimates since they were last read
+  count: Volume,   // the highest total so far, which is what has been billed
+  last_real: Int,  // the position of the last real entry at or before this one
+}
 
-spec fn is_next(earlier: Point, later: Point) -> Bool {
-  previous = earlier.entry.resumes_at()
-  earlier.entry.date < later.entry.date
-    and can_follow(previous, later.entry)
-    and later.total.units == earlier.total.units + liters_since(previous, later.entry)
+fn Point.is_estimated(self) -> Bool { @entry is :unread(_, _) or @count > @total }
+
+// Whether the point at this position follows from those before it.
+spec fn is_next(points: [Point], at: Int) -> Bool {
+  if not 0 < at < points.size { return false }
+  earlier = points[at - 1]
+  later = points[at]
+  if not 0 <= earlier.last_real < at { return false }
+  base = points[earlier.last_real]
+  :real(previous) = base.entry else return false
+  earlier.entry.date() < later.entry.date()
+    and later.count.units == max(earlier.count.units, later.total.units)
+    and match later.entry {
+      :real(reading) => later.last_real == at
+        and can_follow(previous.resumes_at(), reading)
+        and later.total.units == base.total.units + liters_since(previous.resumes_at(), reading)
+      :unread(_, estimate) => later.last_real == earlier.last_real
+        and later.total.units == earlier.total.units + estimate.units
+    }
 }
 
 pub type History { pub readonly points: List<Point> = [] }
-  claim every i in 1..@points.size { is_next(@points[i - 1], @points[i]) }
+  claim if @points.first() is some(first) {
+    first.entry is :real(_) and first.total == 0 and first.count == 0
+  }
 
-  // A reading that's lower than the one before it is always a marked rollover.
+  claim every i in 1..@points.size { is_next(@points, i) }
+  claim every at, point in @points {
+    0 <= point.last_real <= at
+      and @points[point.last_real].entry is :real(_)
+      and every i in point.last_real + 1..=at { @points[i].entry is :unread(_, _) }
+  }
+
+  // A reading that's lower than the last real one is always a marked rollover.
   claim every i in 1..@points.size {
-    if @points[i].entry.dial < @points[i - 1].entry.resumes_at() {
-      @points[i].entry.rollover is not none
+    if @points[i].entry is :real(reading)
+        and @points[@points[i - 1].last_real].entry is :real(previous)
+        and reading.dial < previous.resumes_at() {
+      reading.rollover is not none
     }
   }
 
 pub fn History.new() -> History { History {} }
 
-pub fn History.add(edit self, entry: Reading) {
+// Whether this history has one more entry than the other, with all before it left as it was.
+spec fn History.extends(self, before: History) -> Bool {
+  @points.size == before.points.size + 1 and @points[..before.points.size] == before.points
+}
+
+pub fn History.add(edit self, reading: Reading) {
   claim if succeeds {
-    @points.map(point => point.entry) == (old @points).map(point => point.entry) + [entry]
+    @extends(old self) and @points.last()?.entry == Entry.real(reading)
   }
 
-  last = @points.last() else return @points.push(Point { entry, total: 0 })
-  if entry.date <= last.entry.date { fail Refusal.not_later(last.entry.date) }
-  water = water_since(last.entry.resumes_at(), entry)
-  total = CubicMeters(last.total).checked_add(water) else fail Refusal.too_much_water
-  @points.push(Point { entry, total })
+  last = @points.last()
+    else return @points.push(Point { entry: :real(reading), total: 0, count: 0, last_real: 0 })
+  check_order(last, reading.date)
+  base = @points[last.last_real]
+  :real(previous) = base.entry else panic("last_real is the position of a real entry")
+  total = add_water(base.total, water_since(previous.resumes_at(), reading))
+  @points.push(Point {
+    entry: :real(reading),
+    total,
+    count: max(last.count, total),
+    last_real: @points.size,
+  })
+}
+
+pub fn History.add_unread(edit self, date: time.Date, estimate: Volume) {
+  claim if succeeds {
+    @extends(old self) and @points.last()?.entry == Entry.unread(date, estimate)
+  }
+
+  last = @points.last() else fail Refusal.unread_first
+  check_order(last, date)
+  total = add_water(last.total, estimate)
+  @points.push(Point {
+    entry: :unread(date, estimate),
+    total,
+    count: max(last.count, total),
+    last_real: last.last_real,
+  })
+}
+
+fn check_order(last: Point, date: time.Date) {
+  if date <= last.entry.date() { fail Refusal.not_later(last.entry.date()) }
+}
+
+fn add_water(total: Volume, water: Volume) -> Volume {
+  CubicMeters(total).checked_add(water) else fail Refusal.too_much_water
 }
 
 pub data Period { from: time.Date, to: time.Date } where from < to
@@ -116,8 +194,11 @@ pub type Window = Int where 0 <= it <= 31
 
 // What a meter's use rests on, for the report to show.
 pub data Basis {
-  days: Period,  // the dates of its starting and ending entries
-  entries: List<Reading>,
+  days: Period,             // the dates of its starting and ending entries
+  entries: List<Entry>,     // from the last real one at or before the start
+  counted_earlier: Volume,  // how far the starting count is ahead of the first of those entries
+  carried_forward: Volume,  // how far the ending count is ahead of the last
+  is_estimated: Bool,       // Either end is unread, or is still working off an estimate.
 }
 
 // What a meter measured in a period.
@@ -129,8 +210,8 @@ fn days_between(from: time.Date, to: time.Date) -> Int { Int(to.day_number()) - 
 
 spec fn days_off(point: Point, date: time.Date) -> Int {
   max(
-    point.entry.date.day_number() - date.day_number(),
-    date.day_number() - point.entry.date.day_number(),
+    point.entry.date().day_number() - date.day_number(),
+    date.day_number() - point.entry.date().day_number(),
   )
 }
 
@@ -148,17 +229,21 @@ spec fn History.spans(self, period: Period, window: Int, first: Int, last: Int) 
   first != last and @stands_for(first, period.from, window) and @stands_for(last, period.to, window)
 }
 
-// Adds up the water from each entry to the next, without looking at the running totals.
+// Adds up the water from each real entry to the next, without looking at totals or estimates.
 spec fn liters_between(points: [Point], first: Int, last: Int) -> Int {
   if not 0 <= first < last < points.size { return 0 }
-  liters_between(points, first, last - 1)
-    + liters_since(points[last - 1].entry.resumes_at(), points[last].entry)
+  earlier = liters_between(points, first, last - 1)
+  :real(reading) = points[last].entry else return earlier
+  some(:real(previous)) = points.get(points[last - 1].last_real)?.entry else return earlier
+  earlier + liters_since(previous.resumes_at(), reading)
 }
 
 proof fn totals_add_up(history: History, first: Int, last: Int) {
   require 0 <= first <= last < history.points.size
-  claim history.points[last].total.units - history.points[first].total.units
-    == liters_between(history.points, first, last)
+
+  spec points = history.points
+  claim points[points[last].last_real].total.units - points[points[first].last_real].total.units
+    == liters_between(points, first, last)
 }
 
 fn History.position(self, date: time.Date, window: Window) -> Int {
@@ -167,8 +252,8 @@ fn History.position(self, date: time.Date, window: Window) -> Int {
     every point in @points { days_off(point, date) > window }
   }
 
-  nearest = @points.find_min_by(point => days_between(date, point.entry.date).abs())
-  if nearest is some(at) and days_between(date, @points[at].entry.date).abs() <= window {
+  nearest = @points.find_min_by(point => days_between(date, point.entry.date()).abs())
+  if nearest is some(at) and days_between(date, @points[at].entry.date()).abs() <= window {
     return at
   }
 
@@ -179,8 +264,8 @@ fn History.position(self, date: time.Date, window: Window) -> Int {
 pub spec fn History.shows(self, period: Period, liters: Int) -> Bool {
   any first in 0..@points.size {
     any last in first..@points.size {
-      @points[first].entry.date == period.from
-        and @points[last].entry.date == period.to
+      @points[first].entry.date() == period.from
+        and @points[last].entry.date() == period.to
         and liters == liters_between(@points, first, last)
     }
   }
@@ -190,7 +275,8 @@ pub spec fn History.shows(self, period: Period, liters: Int) -> Bool {
 pub spec fn History.counts(self, period: Period, window: Int, liters: Int) -> Bool {
   any first in 0..@points.size {
     any last in 0..@points.size {
-      @spans(period, window, first, last) and liters == liters_between(@points, first, last)
+      @spans(period, window, first, last)
+        and liters == @points[last].count.units - @points[first].count.units
     }
   }
 }
@@ -206,13 +292,15 @@ pub fn History.usage(self, period: Period, window: Window = 0) -> Usage {
   last = @position(period.to, window)
   start = @points[first]
   end = @points[last]
-  if first == last { fail NotRead.one_entry_for_both(start.entry.date) }
-  proof totals_add_up(self, first, last)
+  if first == last { fail NotRead.one_entry_for_both(start.entry.date()) }
   Usage {
-    water: end.total - start.total,
+    water: end.count - start.count,
     basis: Basis {
-      days: Period { from: start.entry.date, to: end.entry.date },
-      entries: @points[first..=last].map(point => point.entry),
+      days: Period { from: start.entry.date(), to: end.entry.date() },
+      entries: @points[start.last_real..=last].map(point => point.entry),
+      counted_earlier: start.count - @points[start.last_real].total,
+      carried_forward: end.count - end.total,
+      is_estimated: start.is_estimated() or end.is_estimated(),
     },
   }
 }

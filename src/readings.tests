@@ -102,3 +102,46 @@ test "a dial that's watched as it turns gives back the water that flowed" (
     expect history.usage(Period { from: day(1), to: date }).water.units == flowed
   }
 }
+
+// A dial that showed 90 on the first day, and whose use until the second was estimated at 5.
+fn estimated_then(dial: Volume, rollover: Digits? = none) -> History {
+  var history = history_of([Reading { date: day(1), dial: 90 }])
+  history.add_unread(day(2), 5)
+  history.add(Reading { date: day(3), dial, rollover })
+  history
+}
+
+fn History.between(self, from: Int, to: Int) -> Usage {
+  @usage(Period { from: day(from), to: day(to) })
+}
+
+test "a low estimate is made up at the next reading" {
+  history = estimated_then(98)
+  expect history.between(1, 2).water == 5 and history.between(2, 3).water == 3
+  expect history.between(2, 3).basis.is_estimated and not history.between(1, 3).basis.is_estimated
+}
+
+test "a high estimate is worked off, over as many readings as it takes" {
+  var history = estimated_then(91)
+  history.add(Reading { date: day(4), dial: 93 })
+  history.add(Reading { date: day(5), dial: 96 })
+  behind = history.between(3, 4)
+  expect behind.water == 0 and behind.basis.is_estimated
+  expect behind.basis.counted_earlier == 4 and behind.basis.carried_forward == 2
+  expect history.between(4, 5).water == 1 and history.between(1, 5).water == 6
+}
+
+test "a reading after an estimate is judged against the last real one" {
+  expect estimated_then(90) succeeds
+  expect estimated_then(89.999) fails :unmarked_drop(_)
+  expect estimated_then(91, rollover: 2) fails :needless_rollover(_)
+  expect estimated_then(1, rollover: 2).between(1, 3).water == 11
+}
+
+test "an unread entry is in date order with the real ones, and has to fit in the total" {
+  var history = estimated_then(98)
+  expect history.add_unread(day(each(2, 3)), 1) fails :not_later(_)
+  history.add_unread(day(5), 9_000_000_000_000_000)
+  expect history.add(Reading { date: day(each(4, 5)), dial: 99 }) fails :not_later(_)
+  expect history.add_unread(day(6), 9_000_000_000_000_000) fails :too_much_water
+}

@@ -15,8 +15,8 @@ pub fn write(input: [u8], from: time.Date? = none, to: time.Date? = none) -> Tex
   claim before statements.summary(printed) {
     last outline.parse returned main_meter
       and last billing_period returned days
-      and days.from == (from else main_meter.history.points.first()?.entry.date)
-      and days.to == (to else main_meter.history.points.last()?.entry.date)
+      and days.from == (from else main_meter.history.points.first()?.entry.date())
+      and days.to == (to else main_meter.history.points.last()?.entry.date())
       and main_meter.history.shows(days, printed.liters())
   }
 
@@ -45,8 +45,8 @@ fn decode(input: [u8]) -> Str {
 
 fn billing_period(root: Block, from: time.Date?, to: time.Date?) -> Period {
   claim if succeeds {
-    result.from == (from else root.history.points.first()?.entry.date)
-      and result.to == (to else root.history.points.last()?.entry.date)
+    result.from == (from else root.history.points.first()?.entry.date())
+      and result.to == (to else root.history.points.last()?.entry.date())
   }
 
   points = root.history.points
@@ -54,8 +54,8 @@ fn billing_period(root: Block, from: time.Date?, to: time.Date?) -> Period {
     fail Mistake { line: root.line, message: "{root.name} needs at least two readings" }
   }
 
-  start = from else points[0].entry.date
-  end = to else points[points.size - 1].entry.date
+  start = from else points[0].entry.date()
+  end = to else points[points.size - 1].entry.date()
   if start >= end {
     side = if to is none { "after {start}" } else { "before {end}" }
     fail Mistake { line: root.line, message: "{root.name} has no reading {side}" }

@@ -4,7 +4,7 @@ import ./amounts { CubicMeters }
 import ./billing { Bill, Charge }
 import ./names
 import ./pools { Pool, Source }
-import ./readings { Reading }
+import ./readings { Basis, Entry, Reading }
 import ./syntax { Rule }
 
 pub fn summary(bill: Bill) -> Text {
@@ -58,7 +58,7 @@ pub fn for_apartment(statement: billing.Statement) -> Text {
   }
 
   heading = "Statement for {apartment.name}{area}"
-  page(heading, apartment.basis.entries, statement.charges, pool => rule_phrase(pool.rule))
+  page(heading, describe_basis(apartment.basis), statement.charges, pool => rule_phrase(pool.rule))
 }
 
 pub fn for_owner(charges: [Charge]) -> Text {
@@ -79,8 +79,8 @@ table rule_phrase(rule: Rule) -> Text {
 }
 
 // `reason` says why a part of a shared pool is on this statement.
-fn page(heading: Str, entries: [Reading], charges: [Charge], reason: fn(Pool) -> Text) -> Text {
-  var rows: List<List<Text>> = entries.map(entry => ["  {describe_entry(entry)}"])
+fn page(heading: Str, basis: [Text], charges: [Charge], reason: fn(Pool) -> Text) -> Text {
+  var rows: List<List<Text>> = basis.map(line => ["  {line}"])
   for source in Source.all {
     for charge in charges {
       pool = charge.pool
@@ -109,8 +109,27 @@ fn describe_pool(pool: Pool, reason: Str) -> Text {
   }
 }
 
-fn describe_entry(entry: Reading) -> Text {
-  rollover = if entry.rollover is some(digits) { " after a {digits}-digit rollover" } else { "" }
-  replacement = if entry.new_meter is some(start) { ", replaced by a meter at {start}" } else { "" }
-  "{entry.date} read {entry.dial}{rollover}{replacement}"
+fn describe_basis(basis: Basis) -> List<Text> {
+  var lines = basis.entries.map(entry => describe_entry(entry))
+  if basis.counted_earlier > 0 { lines.push("{basis.counted_earlier} counted earlier") }
+  if basis.carried_forward > 0 { lines.push("{basis.carried_forward} carried forward") }
+  lines
+}
+
+fn describe_entry(entry: Entry) -> Text {
+  match entry {
+    :real(reading) => describe_reading(reading)
+    :unread(date, estimate) => "{date} not read, use estimated at {estimate}"
+  }
+}
+
+fn describe_reading(reading: Reading) -> Text {
+  rollover = if reading.rollover is some(digits) { " after a {digits}-digit rollover" } else { "" }
+  replacement = if reading.new_meter is some(start) {
+    ", replaced by a meter at {start}"
+  } else {
+    ""
+  }
+
+  "{reading.date} read {reading.dial}{rollover}{replacement}"
 }

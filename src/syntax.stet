@@ -13,6 +13,7 @@ pub type Rule = equally | by_use | by_area | owner
 pub type Content =
   | heading(Kind, Text)
   | reading(Reading)
+  | unread(time.Date, Volume)
   | share(Rule)
   | tolerance(Percent)
   | window(Window)
@@ -62,6 +63,7 @@ fn parse_content(words: [Str]) -> Content {
     "apartment" => :heading(:apartment, parse_name(rest))
     "reading" => :reading(parse_reading(rest))
     "replaced" => :reading(parse_replacement(rest))
+    "unread" => parse_unread(rest)
     "share" => :share(parse_rule(rest.join(" ")) else fail BadLine {
       message: "expected `share equally`, `share by use`, `share by area` or `share owner`",
     })
@@ -73,8 +75,8 @@ fn parse_content(words: [Str]) -> Content {
       message: "expected an area above 0 with at most two decimal places, as in `area 54.5`",
     })
     else => fail BadLine {
-      message: "expected meter, apartment, reading, replaced, share, tolerance, window or area, "
-        + "but found `{words[0]}`",
+      message: "expected meter, apartment, reading, replaced, unread, share, tolerance, window "
+        + "or area, but found `{words[0]}`",
     }
   }
 }
@@ -128,12 +130,20 @@ fn parse_replacement(words: [Str]) -> Reading {
   }
 }
 
-fn parse_entry(date: Str, dial: Str) -> Reading {
-  Reading {
-    date: time.Date.parse(date)
-      else fail BadLine { message: "expected a date such as 2026-03-31, but found `{date}`" },
-    dial: parse_dial(dial),
+fn parse_unread(words: [Str]) -> Content {
+  match words {
+    [date, "estimate", water] => :unread(parse_date(date), parse_dial(water))
+    else => fail BadLine { message: "expected `unread DATE estimate NUMBER`" }
   }
+}
+
+fn parse_entry(date: Str, dial: Str) -> Reading {
+  Reading { date: parse_date(date), dial: parse_dial(dial) }
+}
+
+fn parse_date(word: Str) -> time.Date {
+  time.Date.parse(word)
+    else fail BadLine { message: "expected a date such as 2026-03-31, but found `{word}`" }
 }
 
 fn parse_dial(word: Str) -> Volume {

@@ -18,6 +18,11 @@ test "readings and replacements" {
     == :reading(Reading { date, dial: 12.5, rollover: 4, new_meter: 1 })
 }
 
+test "unread entries" {
+  date = time.Date.of(2026, 3, 31) else panic("that's a date")
+  expect content("unread 2026-03-31 estimate 12.5") == :unread(date, 12.5)
+}
+
 test "settings" {
   expect content("share equally") == :share(:equally)
   expect content("share by  use") == :share(:by_use)
@@ -45,6 +50,12 @@ test "a line that can't be read is refused with its number" {
     "replaced 2026-03-31 old 1",
     "replaced 2026-03-31 new 0 old 1",
     "replaced 2026-03-31 old 1 new x",
+    "unread",
+    "unread 2026-02-30 estimate 1",
+    "unread 2026-03-31 1",
+    "unread 2026-03-31 estimate",
+    "unread 2026-03-31 estimate -1",
+    "unread 2026-03-31 estimate 1 rollover 5 digits",
     "share",
     "share by rooms",
     "tolerance 5",
