@@ -1,4 +1,5 @@
 // Whole reports for buildings with a meter that was read late, or not at all.
+import time
 import ./mistake { Mistake }
 import ./report
 
@@ -157,5 +158,173 @@ test "a riser can't be unread" {
   expect report.write(outline) fails Mistake {
     line: 7,
     message: "the main meter, or a meter with children, can't be `unread`",
+  }
+}
+
+const away_in_april = """
+  meter Main
+    share by use
+    reading 2025-10-01 0
+    reading 2026-01-01 85
+    reading 2026-04-01 175
+    reading 2026-07-01 270
+    apartment Flat 1
+      reading 2025-10-01 100
+      reading 2026-01-01 130
+      unread 2026-04-01
+      reading 2026-07-01 200
+    apartment Flat 2
+      reading 2025-10-01 0
+      reading 2026-01-01 50
+      reading 2026-04-01 100
+      reading 2026-07-01 150
+  """
+
+test "an unread meter is estimated from its own earlier use" {
+  expect report.write(away_in_april, time.Date.of(2026, 1, 1), time.Date.of(2026, 4, 1)) == """
+    Water from 2026-01-01 to 2026-04-01, in cubic meters
+
+    Meter      Measured  Children  Unexplained
+    Main         90.000    79.347       10.653  !! suspicious loss: 11.84%, tolerance 10%, estimates below
+    ├─ Flat 1    29.347                         estimated
+    └─ Flat 2    50.000
+
+    Billed to  Own use  Common use  Unexplained   Total
+    Flat 1      29.347       0.000        3.940  33.287
+    Flat 2      50.000       0.000        6.713  56.713
+    The owner    0.000       0.000        0.000   0.000
+    In all      79.347       0.000       10.653  90.000
+
+    Statement for Flat 1
+      2026-01-01 read 130.000
+      2026-04-01 not read, use estimated at 29.347
+      Own use                                       29.347
+      Unexplained at Main: 10.653, shared by use     3.940
+      Total                                         33.287
+
+    Statement for Flat 2
+      2026-01-01 read 50.000
+      2026-04-01 read 100.000
+      Own use                                     50.000
+      Unexplained at Main: 10.653, shared by use   6.713
+      Total                                       56.713
+
+    Statement for the owner
+      Total  0.000
+
+    """
+}
+
+test "the next period makes up a low estimate" {
+  expect report.write(away_in_april, time.Date.of(2026, 4, 1)) == """
+    Water from 2026-04-01 to 2026-07-01, in cubic meters
+
+    Meter      Measured  Children  Unexplained
+    Main         95.000    90.653        4.347
+    ├─ Flat 1    40.653                         estimated
+    └─ Flat 2    50.000
+
+    Billed to  Own use  Common use  Unexplained   Total
+    Flat 1      40.653       0.000        1.949  42.602
+    Flat 2      50.000       0.000        2.398  52.398
+    The owner    0.000       0.000        0.000   0.000
+    In all      90.653       0.000        4.347  95.000
+
+    Statement for Flat 1
+      2026-01-01 read 130.000
+      2026-04-01 not read, use estimated at 29.347
+      2026-07-01 read 200.000
+      29.347 counted earlier
+      Own use                                       40.653
+      Unexplained at Main: 4.347, shared by use      1.949
+      Total                                         42.602
+
+    Statement for Flat 2
+      2026-04-01 read 100.000
+      2026-07-01 read 150.000
+      Own use                                    50.000
+      Unexplained at Main: 4.347, shared by use   2.398
+      Total                                      52.398
+
+    Statement for the owner
+      Total  0.000
+
+    """
+}
+
+test "estimates follow replacements and other estimates, and are cut like any use" {
+  outline = """
+    meter Main
+      share equally
+      window 1 day
+      reading 2026-04-01 0
+      reading 2026-07-01 90
+      apartment Flat 1
+        reading 2025-07-01 0
+        reading 2025-11-02 100
+        replaced 2025-12-20 old 127 new 2
+        reading 2026-01-01 5
+        unread 2026-04-01 estimate 10
+        unread 2026-07-01
+      apartment Flat 2
+        reading 2026-04-01 0
+        reading 2026-07-01 45.3
+      meter Garden
+        reading 2026-04-01 0
+        reading 2026-05-01 3
+        unread 2026-07-02
+    """
+  expect report.write(outline) == """
+    Water from 2026-04-01 to 2026-07-01, in cubic meters
+
+    Meter      Measured  Children  Unexplained
+    Main         90.000   100.000        0.000  !! measured 10.000 less than its children, estimates below
+    ├─ Flat 1    45.500                         estimated
+    ├─ Flat 2    45.300
+    └─ Garden     9.200                         common use, 2026-04-01 to 2026-07-02, estimated
+
+    Billed to  Own use  Common use  Unexplained   Total
+    Flat 1      40.950       4.140        0.000  45.090
+    Flat 2      40.770       4.140        0.000  44.910
+    The owner    0.000       0.000        0.000   0.000
+    In all      81.720       8.280        0.000  90.000
+
+    Statement for Flat 1
+      2026-01-01 read 5.000
+      2026-04-01 not read, use estimated at 10.000
+      2026-07-01 not read, use estimated at 45.500
+      10.000 counted earlier
+      Own use: 45.500 cut to 40.950                             40.950
+      Common use at Garden: 9.200 cut to 8.280, shared equally   4.140
+      Total                                                     45.090
+      Amounts were cut because the main meter measured less than its children.
+
+    Statement for Flat 2
+      2026-04-01 read 0.000
+      2026-07-01 read 45.300
+      Own use: 45.300 cut to 40.770                             40.770
+      Common use at Garden: 9.200 cut to 8.280, shared equally   4.140
+      Total                                                     44.910
+      Amounts were cut because the main meter measured less than its children.
+
+    Statement for the owner
+      Total  0.000
+
+    """
+}
+
+test "one reading isn't enough to estimate from" {
+  outline = """
+    meter Main
+      window 5 days
+      reading 2026-01-01 0
+      reading 2026-04-01 100
+      apartment Flat 1
+        reading 2026-01-01 0
+        unread 2026-04-01
+    """
+  expect report.write(outline) fails Mistake {
+    line: 7,
+    message: "there aren't two earlier readings to estimate from; give the use, as in `estimate 30`",
   }
 }

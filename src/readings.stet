@@ -36,6 +36,7 @@ pub type Refusal =
   | needless_rollover(Volume)
   | dial_too_short(Volume)
   | unread_first
+  | nothing_to_average
   | too_much_water
 
 pub fn Refusal.message(self) -> Text {
@@ -49,6 +50,8 @@ pub fn Refusal.message(self) -> Text {
       "the reading is marked as a rollover, but isn't lower than the one before, {previous}"
     :dial_too_short(previous) => "the reading before, {previous}, doesn't fit in so few digits"
     :unread_first => "a meter's first entry can't be `unread`"
+    :nothing_to_average =>
+      "there aren't two earlier readings to estimate from; give the use, as in `estimate 30`"
     :too_much_water => "the meter's use is too large to add up"
   }
 }
@@ -94,6 +97,8 @@ pub data Point {
   count: Volume,   // the highest total so far, which is what has been billed
   last_real: Int,  // the position of the last real entry at or before this one
 }
+
+spec fn Point.day(self) -> Int { @entry.date().day_number() }
 
 fn Point.is_estimated(self) -> Bool { @entry is :unread(_, _) or @count > @total }
 
@@ -163,13 +168,21 @@ pub fn History.add(edit self, reading: Reading) {
   })
 }
 
-pub fn History.add_unread(edit self, date: time.Date, estimate: Volume) {
+pub fn History.add_unread(edit self, date: time.Date, given: Volume?) {
   claim if succeeds {
-    @extends(old self) and @points.last()?.entry == Entry.unread(date, estimate)
+    @extends(old self)
+      and @points.last()?.entry is some(:unread(day, water))
+      and day == date
+      and if given is some(number) {
+        water == number
+      } else {
+        (old self).averages_to(date, water.units)
+      }
   }
 
   last = @points.last() else fail Refusal.unread_first
   check_order(last, date)
+  estimate = given else @average_use_until(date)
   total = add_water(last.total, estimate)
   @points.push(Point {
     entry: :unread(date, estimate),
@@ -177,6 +190,52 @@ pub fn History.add_unread(edit self, date: time.Date, estimate: Volume) {
     count: max(last.count, total),
     last_real: last.last_real,
   })
+}
+
+const days_to_average = 60
+
+// Whether an average that ends at `end` starts here: at the latest real entry that's at least 60
+// days before it, or else at the first.
+spec fn History.starts_average(self, start: Int, end: Point) -> Bool {
+  0 <= start < @points.size
+    and (start == 0 or is_long_before(@points[start], end))
+    and every i in start + 1..@points.size { not is_long_before(@points[i], end) }
+}
+
+spec fn is_long_before(point: Point, end: Point) -> Bool {
+  point.entry is :real(_) and end.day() - point.day() >= 60
+}
+
+// Whether this is the daily average times the days since the last entry, rounded down to the liter.
+spec fn History.averages_to(self, date: time.Date, liters: Int) -> Bool {
+  last = @points.last() else return false
+  end = @points.get(last.last_real) else return false
+  any at, start in @points {
+    days = end.day() - start.day()
+    exact = (end.total.units - start.total.units) * (date.day_number() - last.day())
+    @starts_average(at, end) and liters * days <= exact < (liters + 1) * days
+  }
+}
+
+// Estimates the use from the last entry until a later date.
+fn History.average_use_until(self, date: time.Date) -> Volume {
+  require @points.last() is some(latest) and latest.entry.date() < date
+  claim if succeeds { @averages_to(date, result.units) }
+
+  last = @points[@points.size - 1]
+  if last.last_real == 0 { fail Refusal.nothing_to_average }
+  end = @points[last.last_real]
+
+  // There's at most one entry on a day, so this search is short however many of them are unread.
+  old_enough = @points[..last.last_real].find_last_where(
+    point => days_between(point.entry.date(), end.entry.date()) >= days_to_average
+  )
+  start = @points[if old_enough is some(at) { @points[at].last_real } else { 0 }]
+  CubicMeters(end.total - start.total).mul_div(
+    days_between(last.entry.date(), date),
+    days_between(start.entry.date(), end.entry.date()),
+    :floor,
+  ) else fail Refusal.too_much_water
 }
 
 fn check_order(last: Point, date: time.Date) {
@@ -209,10 +268,7 @@ pub type NotRead = no_entry_near(time.Date) | one_entry_for_both(time.Date)
 fn days_between(from: time.Date, to: time.Date) -> Int { Int(to.day_number()) - from.day_number() }
 
 spec fn days_off(point: Point, date: time.Date) -> Int {
-  max(
-    point.entry.date().day_number() - date.day_number(),
-    date.day_number() - point.entry.date().day_number(),
-  )
+  max(point.day() - date.day_number(), date.day_number() - point.day())
 }
 
 // Whether this entry is in the window, and is the nearest to the date, or the earlier on a tie.

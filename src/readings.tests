@@ -145,3 +145,44 @@ test "an unread entry is in date order with the real ones, and has to fit in the
   expect history.add(Reading { date: day(each(4, 5)), dial: 99 }) fails :not_later(_)
   expect history.add_unread(day(6), 9_000_000_000_000_000) fails :too_much_water
 }
+
+fn after(days: Int) -> time.Date { day(1).plus_days(days) else panic("a date in range") }
+
+// A meter that showed each of these dials, so many days after January 1.
+fn read_after(readings: [(Int, Volume)]) -> History {
+  history_of(readings.map(((days, dial)) => Reading { date: after(days), dial }))
+}
+
+fn estimate_after(take history: History, days: Int) -> Volume {
+  history.add_unread(after(days), none)
+  some(:unread(_, estimate)) = history.points.last()?.entry else panic("it was just added")
+  estimate
+}
+
+test "an average goes back to the latest reading that's 60 days older, or else to the first" {
+  expect estimate_after(read_after([(0, 0), (40, 10), (41, 69), (100, 70)]), 110) == 10
+  expect estimate_after(read_after([(0, 0), (41, 69), (100, 70)]), 110) == 7
+  expect estimate_after(read_after([(0, 0), (10, 1), (20, 40)]), 30) == 20
+}
+
+test "only the result of an average is rounded, and always down" {
+  expect estimate_after(read_after([(0, 0), (3, 0.002)]), 1003) == 0.666
+}
+
+test "an average leaves out earlier estimates, and covers the days since the entry before" {
+  var history = read_after([(0, 0), (10, 50)])
+  history.add_unread(after(20), 500)
+  history.add(Reading { date: after(110), dial: 150 })
+  history.add_unread(after(120), 900)
+  expect estimate_after(history, 125) == 5
+}
+
+test "an average needs two real entries, and has to fit" {
+  var history = read_after([(0, 0)])
+  history.add_unread(after(10), 5)
+  expect estimate_after(history, 20) fails :nothing_to_average
+  expect estimate_after(
+    read_after([(0, 0), (1, 4_000_000_000_000_000)]),
+    each(3, 4),
+  ) fails :too_much_water
+}

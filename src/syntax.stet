@@ -13,7 +13,7 @@ pub type Rule = equally | by_use | by_area | owner
 pub type Content =
   | heading(Kind, Text)
   | reading(Reading)
-  | unread(time.Date, Volume)
+  | unread(time.Date, Volume?)
   | share(Rule)
   | tolerance(Percent)
   | window(Window)
@@ -132,8 +132,9 @@ fn parse_replacement(words: [Str]) -> Reading {
 
 fn parse_unread(words: [Str]) -> Content {
   match words {
+    [date] => :unread(parse_date(date), none)
     [date, "estimate", water] => :unread(parse_date(date), parse_dial(water))
-    else => fail BadLine { message: "expected `unread DATE estimate NUMBER`" }
+    else => fail BadLine { message: "expected `unread DATE` or `unread DATE estimate NUMBER`" }
   }
 }
 

@@ -20,6 +20,7 @@ test "readings and replacements" {
 
 test "unread entries" {
   date = time.Date.of(2026, 3, 31) else panic("that's a date")
+  expect content("unread 2026-03-31") == :unread(date, none)
   expect content("unread 2026-03-31 estimate 12.5") == :unread(date, 12.5)
 }
 
