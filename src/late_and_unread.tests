@@ -1,5 +1,6 @@
 // Whole reports for buildings with a meter that was read late, or not at all.
 import time
+import ./ledger { Record, cubic, date_of }
 import ./mistake { Mistake }
 import ./report
 
@@ -327,4 +328,90 @@ test "one reading isn't enough to estimate from" {
     line: 7,
     message: "there aren't two earlier readings to estimate from; give the use, as in `estimate 30`",
   }
+}
+
+// These make ties common, and also readings that are just under, at or just over 60 days apart.
+const gaps = [1, 2, 4, 29, 30, 59, 60]
+
+type Liters = Int where 0 <= it <= 3000
+type Days = Int where 0 <= it <= 31
+type Shift = Int where -32 <= it <= 32
+type Finding = flowed(Liters) | guessed(Liters) | averaged
+data Visit { gap: u8, finding: Finding }
+
+// A date that's close to one of the entries.
+data Near { entry: u8, shift: Shift }
+
+test "one meter's entries, estimates and refusals match the model" (
+  visits: List<Visit>,
+  window: Days,
+  ends: List<(Near, Near)>,
+) {
+  var records: List<Record> = [real(0, 0)], day = 0, flowed = 0
+  for visit in visits {
+    day += gaps[Int(visit.gap) % gaps.size]
+    if visit.finding is :flowed(liters) {
+      flowed += liters
+      records.push(real(day, flowed))
+      continue
+    }
+
+    given: Int? = if visit.finding is :guessed(liters) { liters } else { none }
+    if ledger.unread(records, day, given) is some(record) {
+      records.push(record)
+    } else {
+      expect report_on(records, 0, day, window, ledger.unread_line(day, given)) fails Mistake {
+        line,
+        ..,
+      } and line == 6 + records.size
+    }
+  }
+
+  for (one, other) in ends {
+    days =
+      [one, other].map(near => records[Int(near.entry) % records.size].day + near.shift).sorted()
+    from = days[0]
+    to = max(days[1], from + 1)
+    account = ledger.account(records, from, to, window) else {
+      expect report_on(records, from, to, window) fails Mistake { line: 5, .. }
+      continue
+    }
+
+    printed = report_on(records, from, to, window)
+    expect printed[4] == "└─ Flat {cubic(account.used)} {account.notes.join(", ")}".trim()
+    expect printed.join("\n")
+      .contains("Statement for Flat\n{account.lines.join("\n")}\nOwn use {cubic(account.used)}\n")
+  }
+}
+
+fn real(day: Int, total: Int) -> Record {
+  Record {
+    day,
+    is_real: true,
+    total,
+    written: "reading {date_of(day)} {cubic(total)}",
+    printed: "{date_of(day)} read {cubic(total)}",
+  }
+}
+
+// The report's lines without their padding, for one apartment whose heading is on line 5.
+fn report_on(
+  records: [Record],
+  from: Int,
+  to: Int,
+  window: Int,
+  last_line: Str = "",
+) -> List<Text> {
+  outline = """
+    meter Main
+      window {window} days
+      reading {date_of(from)} 0
+      reading {date_of(to)} 1000000000
+      apartment Flat
+        {records.map(record => record.written).join("\n    ")}
+        {last_line}
+    """
+  report.write(outline, date_of(from), date_of(to))
+    .lines()
+    .map(line => line.words().list().join(" "))
 }
