@@ -1,6 +1,7 @@
 // Compares the printed report with a plain model, which is written from README.md and calls none of
 // the program's code. The model is a flat list of meters, and counts in whole liters.
 import unicode
+import ./ledger { Account, Record, cubic }
 import ./sketch
 
 type Sharing = equally | use | area | owner
@@ -9,9 +10,13 @@ type AreaHundredths = Int where 1 <= it <= 10_000
 type PercentHundredths = Int where 0 <= it <= 10_000
 type Liters = Int where 0 <= it <= 3000
 type DialDigits = Int where 1 <= it <= 15
+type WindowDays = Int where 0 <= it <= 31
+type DaysLate = Int where -13 <= it <= 13  // This keeps the visits in order.
 
 // A dial is placed by how many liters it's short of passing zero, so that rollovers are common.
 data Visit { flow: Liters, new_dial_short_by: Liters? }
+
+type Absence = averaged | guessed(Liters)
 
 // The period is always February. A meter may also be visited before it, during it and after it.
 data Dial {
@@ -21,6 +26,8 @@ data Dial {
   mid_february: Visit?,
   closing_dial_short_by: Liters?,
   march: Visit?,
+  days_late: (DaysLate, DaysLate),  // at each end of the period, as far as the window allows
+  absences: [Absence?; 4]?,         // for each visit after the first, if the meter may be unread
 }
 
 // A meter goes under the one before, beside it, or under any of the meters above that one.
@@ -33,11 +40,20 @@ data Plan {
   is_stuck: (Bool, Bool, Bool),  // If all are true, it measured nothing.
   sharing: Sharing?,
   tolerance: PercentHundredths?,
+  window: WindowDays?,
   area: AreaHundredths,
   dial: Dial,
 }
 
-data Meter { plan: Plan, parent: Int?, is_flat: Bool, measured: Int = 0 }
+data Meter {
+  plan: Plan,
+  parent: Int?,
+  is_flat: Bool,
+  measured: Int = 0,
+  records: List<Record> = [],
+  account: Account = Account {},
+}
+
 type Model { meters: List<Meter> }
 
 fn Model.of(first: Plan, others: [Plan]) -> Model {
@@ -54,13 +70,29 @@ fn Model.of(first: Plan, others: [Plan]) -> Model {
     meters.push(Meter { plan, parent, is_flat: plan.is_apartment })
   }
 
-  for at in reverse 0..meters.size {
-    plan = meters[at].plan
-    below = meters.filter(meter => meter.parent == at).sum(meter => meter.measured)
-    if plan.is_stuck != (true, true, true) { meters[at].measured = max(below + plan.change, 0) }
+  var model = Model { meters }
+  for at in reverse 0..model.meters.size {
+    plan = model.meters[at].plan
+    below = model.meters.sum(meter => if meter.parent == at { meter.measured } else { 0 })
+    flow = if plan.is_stuck == (true, true, true) { 0 } else { max(below + plan.change, 0) }
+    window = model.window(at)
+    records = plan.dial.records(flow, window, may_be_unread: at > 0 and model.is_leaf(at))
+    edit meter = model.meters[at]
+    meter.account = ledger.account(records, 0, 28, window) else panic("both ends were visited")
+    meter.measured = meter.account.used
+    meter.records = records
   }
 
-  Model { meters }
+  model
+}
+
+fn Model.window(self, at: Int) -> Int {
+  if at == 0 { return 0 }
+  @path(at)
+      .filter(above => not @meters[above].is_flat)
+      .filter_map(above => @meters[above].plan.window)
+      .first()
+    else 0
 }
 
 // The meter and then each one above it.
@@ -80,83 +112,98 @@ fn Model.below(self, at: Int) -> Int {
     .sum(child => max(@meters[child].measured, @below(child)))
 }
 
-fn cubic(liters: Int) -> Text { "{liters / 1000}.{(liters % 1000).zero_pad(3)}" }
-
 fn two_places(hundredths: Int) -> Text {
   fraction = ".{(hundredths % 100).zero_pad(2)}"
   "{hundredths / 100}{fraction.trim_suffix("0").trim_suffix(".0")}"
 }
 
-// A reading or a replacement, as the outline has it and as a statement prints it.
-data Record { written: Text, printed: Text }
-
-// Each visit after the meter's first reading, with its date and the liters since the one before.
-fn Meter.visits(self) -> List<(Text, Int, Liters?)> {
-  dial = @plan.dial
-  var visits = List<(Text, Int, Liters?)>(), left = @measured
-  if dial.january is some(visit) {
-    visits.push(("2026-02-01", visit.flow, visit.new_dial_short_by))
+// Each visit after the meter's first reading, with its day and the liters since the one before.
+fn Dial.visits(self, february: Int, window: Int) -> List<(Int, Int, Liters?)> {
+  var visits = List<(Int, Int, Liters?)>(), left = february
+  if @january is some(visit) {
+    visits.push((@opening_day(window), visit.flow, visit.new_dial_short_by))
   }
 
-  if dial.mid_february is some(visit) {
+  if @mid_february is some(visit) {
     flow = min(visit.flow, left)
-    visits.push(("2026-02-15", flow, visit.new_dial_short_by))
+    visits.push((14, flow, visit.new_dial_short_by))
     left -= flow
   }
 
-  visits.push(("2026-03-01", left, dial.closing_dial_short_by))
-  if dial.march is some(visit) {
-    visits.push(("2026-04-01", visit.flow, visit.new_dial_short_by))
-  }
+  visits.push((28 + Int(@days_late.1).clamp(-window, window), left, @closing_dial_short_by))
+  if @march is some(visit) { visits.push((59, visit.flow, visit.new_dial_short_by)) }
 
   visits
 }
 
-// Turns the dial by the water that flows, and writes down what it shows at each visit.
-fn Meter.records(self) -> List<Record> {
-  // A dial that went all the way round between two visits couldn't show that.
-  var digits: Int = @plan.dial.digits
-  while 1000 * Int(10).pow(digits) <= @measured { digits += 1 }
+fn Dial.opening_day(self, window: Int) -> Int { Int(@days_late.0).clamp(-window, window) }
+
+// Turns the dial by the water that flows, and writes down what's found at each visit.
+fn Dial.records(self, february: Int, window: Int, may_be_unread: Bool) -> List<Record> {
+  absences = if may_be_unread { @absences } else { none }
+
+  // A dial that went all the way round between two readings couldn't show that.
+  other_months = (@january?.flow else 0) + (@march?.flow else 0)
+  longest_step = february + if absences is none { 0 } else { other_months }
+  var digits: Int = @digits
+  while 1000 * Int(10).pow(digits) <= longest_step { digits += 1 }
   turn = 1000 * Int(10).pow(digits)
 
-  var shown = (turn - @plan.dial.short_by) % turn
-  first_date = if @plan.dial.january is none { "2026-02-01" } else { "2026-01-01" }
-  var records: List<Record> = [record(first_date, shown, none, none)]
-  for (date, flow, short_by) in @visits() {
-    reading = (shown + flow) % turn
+  var shown = (turn - @short_by) % turn, total = 0
+  first_day = if @january is none { @opening_day(window) } else { -31 }
+  var records: List<Record> = [record(first_day, total, shown, none, none)]
+  for at, (day, flow, short_by) in @visits(february, window) {
+    total += flow
+    shown += flow
+
+    // If there's nothing to estimate from, the meter is read after all.
+    if absences is some(planned) and planned[at] is some(absence) {
+      given: Int? = if absence is :guessed(liters) { liters } else { none }
+      if ledger.unread(records, day, given) is some(unread) {
+        records.push(unread)
+        continue
+      }
+    }
+
     new_dial = short_by.map(liters => (turn - liters) % turn)
-    records.push(record(date, reading, if shown + flow >= turn { digits } else { none }, new_dial))
-    shown = new_dial else reading
+    records.push(
+      record(day, total, shown % turn, if shown >= turn { digits } else { none }, new_dial)
+    )
+    shown = new_dial else (shown % turn)
   }
 
   records
 }
 
-fn record(date: Str, reading: Int, rollover: Int?, new_dial: Int?) -> Record {
-  var written = cubic(reading), printed = "{date} read {cubic(reading)}"
+fn record(day: Int, total: Int, reading: Int, rollover: Int?, new_dial: Int?) -> Record {
+  date = ledger.date_of(day)
+  var dial = cubic(reading), printed = "{date} read {cubic(reading)}"
   if rollover is some(digits) {
-    written.add(" rollover {digits} digits")
+    dial.add(" rollover {digits} digits")
     printed.add(" after a {digits}-digit rollover")
   }
 
-  start = new_dial else return Record { written: "reading {date} {written}", printed }
-  Record {
-    written: "replaced {date} old {written} new {cubic(start)}",
-    printed: "{printed}, replaced by a meter at {cubic(start)}",
+  var written = "reading {date} {dial}"
+  if new_dial is some(start) {
+    written = "replaced {date} old {dial} new {cubic(start)}"
+    printed.add(", replaced by a meter at {cubic(start)}")
   }
+
+  Record { day, is_real: true, total, written, printed }
 }
 
 fn Model.outline(self) -> Text {
   var text = ""
   for at, meter in @meters {
     indent = "  ".repeat(@path(at).size - 1)
-    var lines: List<Text> = meter.records().map(each => each.written)
+    var lines: List<Text> = meter.records.map(each => each.written)
     if meter.is_flat {
       text.add("{indent}apartment m{at}\n")
       lines.push("area {two_places(meter.plan.area)}")
     } else {
       text.add("{indent}meter m{at}\n")
       if meter.plan.tolerance is some(percent) { lines.push("tolerance {two_places(percent)}%") }
+      if meter.plan.window is some(days) { lines.push("window {days} days") }
       match meter.plan.sharing {
         some(:equally) => lines.push("share equally")
         some(:use) => lines.push("share by use")
@@ -272,20 +319,35 @@ fn Model.report(self) -> List<Text> {
 
 // A meter's row in the tree, without its branches.
 fn Model.tree_row(self, at: Int) -> Text {
-  measured = @meters[at].measured
-  if @meters[at].is_flat { return "m{at} {cubic(measured)}" }
-  if @is_leaf(at) { return "m{at} {cubic(measured)} common use" }
-
-  loss = measured - @below(at)
-  row = "m{at} {cubic(measured)} {cubic(@below(at))} {cubic(max(loss, 0))}"
-  if loss < 0 {
-    return "{row} !! measured {cubic(-loss)} less than its children"
+  meter = @meters[at]
+  var row = "m{at} {cubic(meter.measured)}", notes = copy meter.account.notes
+  if not @is_leaf(at) {
+    row.add(" {cubic(@below(at))} {cubic(max(meter.measured - @below(at), 0))}")
+  } else if not meter.is_flat {
+    notes.insert(0, "common use")
   }
 
+  if @flag(at) is some(flag) {
+    notes.insert(0, flag)
+    if @positions()
+        .any(other => @path(other)[1..].has(at) and @meters[other].account.notes.has("estimated")) {
+      notes.push("estimates below")
+    }
+  }
+
+  if notes.is_empty() { row } else { "{row} {notes.join(", ")}" }
+}
+
+fn Model.flag(self, at: Int) -> Text? {
+  if @is_leaf(at) { return none }
+  measured = @meters[at].measured
+  loss = measured - @below(at)
+  if loss < 0 { return "!! measured {cubic(-loss)} less than its children" }
+
   tolerance = @path(at).filter_map(above => @meters[above].plan.tolerance).first() else 1000
-  if loss * 10_000 <= tolerance * measured { return row }
+  if loss * 10_000 <= tolerance * measured { return none }
   lost = (loss * 10_000).ceil_div(measured)
-  "{row} !! suspicious loss: {two_places(lost)}%, tolerance {two_places(tolerance)}%"
+  "!! suspicious loss: {two_places(lost)}%, tolerance {two_places(tolerance)}%"
 }
 
 // The lines that join a meter to those above it.
@@ -319,7 +381,7 @@ test "the printed shares and flags match the model" (first: Plan, others: List<P
   expect rows(sections[2]) == model.summary()
 }
 
-test "each statement shows its apartment's area, and its readings in the period" (
+test "each statement shows its apartment's area, and the entries that its use rests on" (
   first: Plan,
   others: List<Plan>,
 ) {
@@ -331,8 +393,7 @@ test "each statement shows its apartment's area, and its readings in the period"
     page = sections[3 + index]
     flat = model.meters[at]
     expect page.starts_with("Statement for m{at}, area {two_places(flat.plan.area)}\n")
-    expect rows(page).filter(row => row.starts_with("2026"))
-      == flat.records().map(each => "{each.printed}").filter(row => "2026-02" < row < "2026-04")
+    expect rows(page).first_items(flat.account.lines.size) == flat.account.lines
   }
 }
 
@@ -348,7 +409,7 @@ fn Model.reason(self, source: Int, payer: Int?) -> Text {
   }
 }
 
-// The rows of a statement that come after its readings.
+// The rows of a statement that come after its entries and what they carry.
 fn Model.statement(self, payer: Int?) -> List<Text> {
   billed = @billed()
   var lines = List<Text>(), total = 0, is_cut = false
@@ -390,8 +451,9 @@ test "each statement has a line for each amount that's due, with its true reason
   model = Model.of(first, others)
   flats = model.flats()
   for index, page in model.report()[3..] {
-    expect rows(page).filter(row => not row.starts_with("2026"))
-      == model.statement(flats.get(index))
+    payer = flats.get(index)
+    listed = if payer is some(at) { model.meters[at].account.lines.size } else { 0 }
+    expect rows(page)[listed..] == model.statement(payer)
   }
 }
 
@@ -434,13 +496,14 @@ type FewPlans = List<Plan> where it.size <= 6  // Each line costs a few reports.
 
 test "a slip on any line is refused, with the line to mend" (first: Plan, others: FewPlans) {
   model = Model.of(first, others)
-  var heading = 0
+  var heading = 0, meter = -1
   for index, line in model.outline().lines() {
     number = index + 1
     words = line.words().list()
     expect model.line_to_mend(index, line.replace(words[0], "{words[0]}s")) == number
     if words[0] is "meter" | "apartment" {
       heading = number
+      meter += 1
       if index > 0 {
         expect model.line_to_mend(index, line.replace(words[1], "M0")) == number
       }
@@ -454,9 +517,10 @@ test "a slip on any line is refused, with the line to mend" (first: Plan, others
       expect model.line_to_mend(index, unmarked) == number
     }
 
-    // Moving a reading by a day leaves its meter unread at that end of the period.
+    // Without a window, moving an entry by a day leaves nothing at that end of the period.
     if words[1] is "2026-02-01" | "2026-03-01" {
-      expect model.line_to_mend(index, line.replace("-01 ", "-02 ")) == heading
+      blamed: Int? = if model.window(meter) == 0 { heading } else { none }
+      expect model.line_to_mend(index, line.replace(words[1], "{words[1][..8]}02")) == blamed
     }
   }
 }
