@@ -45,3 +45,24 @@ awk 'BEGIN {
   }
 }' > long
 expect_totals long '0.000 107999.000 0.000 107999.000'
+
+# A garden that was read twice, 365 days apart, and then left unread in every month of 9,000 years.
+# It used a cubic meter a day, and the period has 3,287,151 days.
+awk 'BEGIN {
+  print "meter Main\n reading 1000-01-01 0\n reading 9999-12-01 4000000"
+  print " meter Garden\n  reading 1000-01-01 0\n  reading 1001-01-01 365"
+  for (month = 13; month < 108000; month++) {
+    printf "  unread %d-%02d-01\n", 1000 + int(month / 12), 1 + month % 12
+  }
+}' > unread
+expect_totals unread '0.000 3287151.000 712849.000 4000000.000'
+
+# 100,000 apartments that were read late at the start, and not at all at the end.
+awk "$block"' BEGIN {
+  block("", "meter Main", 400000); print " share by use\n window 2 days"
+  for (flat = 0; flat < 100000; flat++) {
+    print " apartment " flat
+    print "  reading 2025-12-24 0\n  reading 2026-01-03 1\n  unread 2026-02-01"
+  }
+}' > away
+expect_totals away '290000.000 0.000 110000.000 400000.000'
