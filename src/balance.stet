@@ -14,7 +14,7 @@ pub type Node {
   pub readonly name: Text,
   pub readonly area: Area?,
   pub readonly policy: Policy,
-  pub readonly basis: Basis,
+  pub readonly basis: Frozen<Basis>,
   pub readonly measured: Volume,
   pub readonly below: Volume,
   pub readonly children: List<Node>,
@@ -124,7 +124,7 @@ pub fn measure(block: Block, period: Period, above: Policy? = none) -> Node {
     name: block.name,
     area: block.area,
     policy,
-    basis: usage.basis,
+    basis: Frozen.of(usage.basis),
     measured: usage.water,
     below,
     children,

@@ -6,7 +6,7 @@ import ./balance { Node }
 import ./readings { Basis }
 import ./syntax { Rule }
 
-pub data Apartment { line: Int, name: Text, area: Area?, basis: Basis, used: Volume }
+pub data Apartment { line: Int, name: Text, area: Area?, basis: Frozen<Basis>, used: Volume }
 
 // The apartments at or below a node, in the outline's order.
 pub spec fn apartments_under(node: Node) -> [Apartment] {
