@@ -18,9 +18,12 @@ pub type Block {
   pub readonly children: List<Block> = [],
 }
   claim if @kind == :apartment { @children.is_empty() }
+  claim @children.is_empty() or @history.is_always_read()
 
 // Returns the main meter's block.
 pub fn parse(text: Str) -> Block {
+  claim if succeeds { result.history.is_always_read() }
+
   lines = syntax.parse_lines(text)
   first = lines.first() else fail Mistake { line: 1, message: "the outline has no meters" }
   :heading(:meter, name) = first.content
@@ -40,11 +43,19 @@ fn mistake_at(line: Line, message: Str) -> Mistake { Mistake { line: line.number
 
 // Reads the lines that are indented under a heading, and leaves `next` just past them.
 fn parse_block(heading: Line, kind: Kind, name: Str, lines: [Line], edit next: Int) -> Block {
+  claim if succeeds and old next == 1 { result.history.is_always_read() }
+
   var block = Block { line: heading.number, kind, name, history: History() }
   body_start = next
-  is_main = body_start == 1
+  is_main = body_start == 1      // The main meter's heading is the first line.
   var first_unread: Int? = none  // Its line is refused if a child turns up later.
   while lines.get(next) is some(line) and line.indent.size > heading.indent.size {
+    invariant if first_unread is none {
+      block.history.is_always_read()
+    } else {
+      not is_main and block.children.is_empty()
+    }
+
     if line.indent != lines[body_start].indent or not line.indent.starts_with(heading.indent) {
       fail mistake_at(line, "the indentation doesn't line up with the lines above")
     }

@@ -1,4 +1,6 @@
 // One meter's readings, replacements and estimates, and the water that they add up to.
+part proofs/readings
+
 import time
 import ./amounts { CubicMeters, Volume }
 
@@ -144,6 +146,10 @@ pub type History { pub readonly points: List<Point> = [] }
 
 pub fn History.new() -> History { History {} }
 
+pub spec fn History.is_always_read(self) -> Bool {
+  every point in @points { point.entry is :real(_) }
+}
+
 // Whether this history has one more entry than the other, with all before it left as it was.
 spec fn History.extends(self, before: History) -> Bool {
   @points.size == before.points.size + 1 and @points[..before.points.size] == before.points
@@ -230,7 +236,15 @@ fn History.average_use_until(self, date: time.Date) -> Volume {
   old_enough = @points[..last.last_real].find_last_where(
     point => days_between(point.entry.date(), end.entry.date()) >= days_to_average
   )
-  start = @points[if old_enough is some(at) { @points[at].last_real } else { 0 }]
+  first = if old_enough is some(at) { @points[at].last_real } else { 0 }
+  proof days_rise(self, first, old_enough else 0)
+  proof days_rise(self, first, last.last_real)
+  prove every i in last.last_real..@points.size { @points[i].day() >= end.day() } by {
+    days_rise(self, last.last_real, i)
+  }
+
+  prove @starts_average(first, end)
+  start = @points[first]
   CubicMeters(end.total - start.total).mul_div(
     days_between(last.entry.date(), date),
     days_between(start.entry.date(), end.entry.date()),
@@ -294,14 +308,6 @@ spec fn liters_between(points: [Point], first: Int, last: Int) -> Int {
   earlier + liters_since(previous.resumes_at(), reading)
 }
 
-proof fn totals_add_up(history: History, first: Int, last: Int) {
-  require 0 <= first <= last < history.points.size
-
-  spec points = history.points
-  claim points[points[last].last_real].total.units - points[points[first].last_real].total.units
-    == liters_between(points, first, last)
-}
-
 fn History.position(self, date: time.Date, window: Window) -> Int {
   claim if succeeds { @stands_for(result, date, window) }
   claim if fails {
@@ -344,11 +350,17 @@ pub fn History.usage(self, period: Period, window: Window = 0) -> Usage {
 
   claim if succeeds { @counts(period, window, result.water.units) }
 
+  // An estimate never passes for a reading: a use that isn't marked is just what the dials show.
+  claim if succeeds and not result.basis.is_estimated {
+    @shows(result.basis.days, result.water.units)
+  }
+
   first = @position(period.from, window)
   last = @position(period.to, window)
   start = @points[first]
   end = @points[last]
   if first == last { fail NotRead.one_entry_for_both(start.entry.date()) }
+  proof totals_add_up(self, first, last)
   Usage {
     water: end.count - start.count,
     basis: Basis {
@@ -358,5 +370,44 @@ pub fn History.usage(self, period: Period, window: Window = 0) -> Usage {
       carried_forward: end.count - end.total,
       is_estimated: start.is_estimated() or end.is_estimated(),
     },
+  }
+}
+
+// No water is counted twice or lost where one period ends and the next begins.
+pub fn uses_add_up(history: History, earlier: Period, later: Period, window: Window) -> Bool {
+  require earlier.to == later.from
+  claim succeeds and result
+
+  first = history.usage(earlier, window) catch _ { return true }
+  second = history.usage(later, window) catch _ { return true }
+  both = history.usage(Period { from: earlier.from, to: later.to }, window)
+  first.water + second.water == both.water
+}
+
+// Once a real entry has caught up with the estimates, the meter has counted just what its dials
+// show.
+pub proof fn estimates_are_settled(history: History, at: Int) {
+  require 0 <= at < history.points.size, history.points[at].entry is :real(_)
+  require every i in 0..at { history.points[i].total <= history.points[at].total }
+  claim history.points[at].count.units - history.points[0].count.units
+    == liters_between(history.points, 0, at)
+
+  count_is_a_total(history, at)
+  totals_add_up(history, 0, at)
+}
+
+// With no window and no estimates, as on the main meter, a meter counts what its dials show.
+pub proof fn counts_real_use(history: History, period: Period, liters: Int) {
+  require history.is_always_read(), history.counts(period, 0, liters)
+  claim history.shows(period, liters)
+
+  prove every first in 0..history.points.size {
+    every last in 0..history.points.size {
+      if history.spans(period, 0, first, last) {
+        history.shows(period, history.points[last].count.units - history.points[first].count.units)
+      }
+    }
+  } by {
+    exact_span_shows(history, period, first, last)
   }
 }

@@ -23,6 +23,7 @@ pub fn write(input: [u8], from: time.Date? = none, to: time.Date? = none) -> Tex
   block = outline.parse(decode(input))
   period = billing_period(block, from, to)
   root = balance.measure(block, period)
+  proof readings.counts_real_use(block.history, period, root.measured.units)
   bill = billing.bill(root)
   var sections: List<Text> = [
     "Water from {period.from} to {period.to}, in cubic meters\n",
