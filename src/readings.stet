@@ -239,9 +239,6 @@ fn History.average_use_until(self, date: time.Date) -> Volume {
   first = if old_enough is some(at) { @points[at].last_real } else { 0 }
   proof days_rise(self, first, old_enough else 0)
   proof days_rise(self, first, last.last_real)
-  prove every i in last.last_real..@points.size { @points[i].day() >= end.day() } by {
-    days_rise(self, last.last_real, i)
-  }
 
   prove @starts_average(first, end)
   start = @points[first]

@@ -20,13 +20,7 @@ proof fn days_rise(history: History, first: Int, last: Int) {
   require 0 <= first <= last < history.points.size
   claim history.points[last].day() - history.points[first].day() >= last - first
 
-  if first < last {
-    days_rise(history, first, last - 1)
-    time.epoch_day_is_monotonic(
-      history.points[last - 1].entry.date(),
-      history.points[last].entry.date(),
-    )
-  }
+  if first < last { days_rise(history, first, last - 1) }
 }
 
 proof fn count_is_a_total(history: History, at: Int) {
@@ -40,8 +34,6 @@ proof fn exact_span_shows(history: History, period: Period, first: Int, last: In
   require history.is_always_read(), history.spans(period, 0, first, last)
   claim history.shows(period, history.points[last].count.units - history.points[first].count.units)
 
-  prove history.points[first].entry.date() == period.from
-  prove history.points[last].entry.date() == period.to
   prove first < last
 
   counts_are_totals(history, first)
