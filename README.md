@@ -8,10 +8,10 @@ marked, a summary, and a statement for each apartment and for the owner.
     tmp/meter-tree --from 2026-01-01 --to 2026-04-01 < examples/elm-street.txt
 
 The period runs from the main meter's first reading to its last, unless `--from` or `--to` says
-otherwise. Every meter needs a reading or a replacement on both days. The exit code is 0 for a report,
-even one with flags, 1 for a mistake in the outline, 2 for a wrong option or a file that can't be
-read, and 3 if the output couldn't be written. A reader that leaves early, as `| head` does, ends the
-command with 141.
+otherwise. The main meter needs a reading or a replacement on both days. Every other meter needs an
+entry on each, or within its window. The exit code is 0 for a report, even one with flags, 1 for a
+mistake in the outline, 2 for a wrong option or a file that can't be read, and 3 if the output couldn't
+be written. A reader that leaves early, as `| head` does, ends the command with 141.
 
 ## The outline
 [The example](examples/elm-street.txt) begins:
@@ -45,13 +45,34 @@ meter Main
 | `reading DATE NUMBER` | What the dial showed, in cubic meters with up to three decimal places. |
 | `reading DATE NUMBER rollover 5 digits` | The dial, which has 5 digits before the point, passed zero once. An unmarked lower reading is refused. |
 | `replaced DATE old NUMBER new NUMBER` | The old meter's last reading and the new one's first. If the old one rolled over, put `rollover 5 digits` before `new`. |
+| `unread DATE estimate NUMBER` | The meter wasn't read. NUMBER estimates the water used since the entry before. |
+| `unread DATE` | The same, estimated from the meter's own daily average. |
 | `share equally`, `share by use`, `share by area`, `share owner` | Who pays for the water that this meter's children don't account for. |
 | `tolerance 5%` | A loss above this part of what the meter measured is suspicious. |
+| `window 5 days`, `window 1 day` | How far an entry may be from an end of the period, from 0 to 31 days. |
 | `area NUMBER` | An apartment's floor area, for `share by area`. |
 
-A meter without a `share` or a `tolerance` takes its parent's. The main meter's defaults are
-`share owner` and `tolerance 10%`. A line that begins with `#` is a comment, and so is whatever
-follows a `#` that stands alone.
+`share`, `tolerance` and `window` go on a meter, and hold for everything below it, until another meter
+gives its own. The main meter's defaults are `share owner`, `tolerance 10%` and `window 0 days`. A line
+that begins with `#` is a comment, and so is whatever follows a `#` that stands alone.
+
+**Check a rollover's digits yourself.** They're checked only against the reading before, which has to
+fit in them. So `6 digits` typed for a dial of 5 adds 900,000 cubic meters, even if an earlier rollover
+said 5.
+
+### A meter that was read late, or not at all
+- For each end of the period, a meter uses its nearest entry within its window, and the earlier on a
+  tie. Nothing is prorated. It's refused if it has none, or the same one for both ends.
+- Only an apartment or a common meter can be `unread`, and not as its first entry.
+- Without a number, the estimate is the days since the entry before, times a daily average, rounded
+  down to the liter. The average needs two earlier real entries (readings or replacements): the last
+  one, and the latest that's at least 60 days before that, or else the meter's first.
+- A real entry's *total* is the water that the dials show since the first entry. An unread entry's is
+  the total before it plus its estimate. An entry's *count* is the highest total so far, and a period's
+  use is the count at its end less the count at its start. So a low estimate is made up later, and a
+  high one is worked off. That use stands as what the meter measured, in all that follows.
+- Lower readings and rollover marks are judged against the last real entry.
+- Leave an `unread` line in the outline once it's been billed, so that the next bill can settle it.
 
 ## The report
 ```
@@ -91,6 +112,13 @@ Statement for Flat 1, area 54
 - If the main meter itself measured less, the amounts are cut in proportion until they fit it:
   unexplained water first, and then own and common use. The statements show each cut.
 - Shares are rounded down to the liter, and the liters that are left go to the largest remainders.
+- The tree gives the dates of a meter's two entries, if either isn't the period's. It says `estimated`
+  if either is unread or has a count above its total, and `estimates below` on a flagged meter with an
+  estimated one anywhere under it.
+- A statement lists the entries from the last real one at or before its start. An unread one prints as
+  `2026-04-01 not read, use estimated at 30.000`. Then `30.000 counted earlier` is what earlier periods
+  have counted beyond the first of those entries, and `5.000 carried forward` is what's left of a high
+  estimate to work off.
 
 [NOTES.md](NOTES.md) has the finer rules, and the choices that the spec left open.
 
@@ -99,16 +127,22 @@ The proofs begin once the outline has been read into a tree, and end before the 
 into text. They hold for every calculation that finishes.
 
 **Proved of the meters:**
-- A lower reading is accepted only if it's marked as a rollover. Each meter's use is the sum of the
-  steps between its own readings in the period, across rollovers and replacements.
-- Each meter has its own sharing rule and tolerance, or else its parent's.
+- A reading that's lower than the last real one is accepted only if it's marked as a rollover.
+- Each meter's use is the difference between the counts of its nearest entries in its window, as
+  defined above. Its uses in two consecutive periods of one outline add up to its use over both.
+- From a meter's first entry to a real one that has caught up with the estimates, it counts exactly the
+  sum of the steps between its readings, across rollovers and replacements. A use that the calculation
+  doesn't call estimated is exactly that sum too, between its own two entries.
+- An estimate is the number given, or else the average described above. Adding an entry changes no
+  earlier estimate, total or count. The main meter and meters with children have no estimates.
+- Each meter has its own sharing rule, tolerance and window, or else its parent's.
 - A meter that measured less than its children is flagged, where a child that's short itself counts
   as what its own children used. Any other meter with children is flagged exactly when its loss is
   over its tolerance.
 
 **Proved of the bill:**
-- The apartments' shares and the owner's add up exactly to what the main meter's readings show for
-  the period that was asked for.
+- The apartments' shares and the owner's add up exactly to what the main meter's real readings show
+  for the exact days that were asked for.
 - Each apartment gets one statement. It's never billed more for its own use than its meter measured,
   and it's billed all of that if the main meter covers the building's own and common use.
 - Every share is part of the water that one meter's children don't account for. No share is negative,
@@ -132,15 +166,17 @@ input fails, and with 3 if writing the report fails, unless a closed pipe ends i
 - Reading the options and the outline, finding its mistakes and their lines, and accepting a valid
   one. That includes refusing a repeated name, which matters because the proofs know a share's meter
   by its name.
-- The main meter's default rule and tolerance.
+- The main meter's default rule, tolerance and window.
 - That an area is asked for just where water is shared by area.
 - That each meter's common or unexplained water is billed exactly once, and who gets a spare liter.
 - The proportions of the cuts on a bill. They're proved only of the function that makes them.
-- The printed text, including the readings that a statement lists.
+- The printed text, including the tree's dates and marks for estimates, the entries that a statement
+  lists, and what it calls counted earlier or carried forward.
 - The exit codes for the help and for a wrong option.
 
 The printed tree, summary and statements are compared with a separate model on generated buildings,
-which have rollovers, replacements, readings outside the period, and fractional areas and tolerances.
-Slips are made on each of their lines in turn, and have to be refused with the right line. So do stray
-line breaks, and names that read the same. The built program is run on 100,000 apartments, and with
-nowhere to write its output.
+which have rollovers, replacements, late and unread entries, readings outside the period, and
+fractional areas and tolerances. So are single meters with long histories, ties and refusals. Slips are
+made on each of the buildings' lines in turn, and have to be refused with the right line. So do stray
+line breaks, and names that read the same. The built program is run on 100,000 apartments, on as many
+unread entries, and with nowhere to write its output.
