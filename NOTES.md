@@ -1,15 +1,16 @@
 # Notes
 
 ## Open questions about the spec
-- **Should a period that's been billed keep the entry that it ended on?** Here each run picks the
-  nearest entry afresh, since nothing is saved. Say a bill to April 1 used a reading of March 29, and
-  one of April 2 is added afterward. The next period starts from April 2, so the water between the two
-  is on neither statement's own use, unless the first bill is made again.
+- **Who gives way when the apartments' rounded shares come to more than the invoice?** Two apartments
+  that each used half of the water would pay 50.01 each of 100.01, and the rest, for the owner, would
+  be -0.01. Rule 2 forbids that. So in just that case the owner pays 0.00, and as few apartments as it
+  takes are rounded down instead: those that rounding had raised the most, and the later in the outline
+  on a tie. Here they pay 50.01 and 50.00. Would you rather have the owner credited with the cent?
 
 ## Rules that must always hold
 1. The apartments' shares and the owner's share add up exactly to the main meter's real use, which is
    never estimated or taken from other days.
-2. Nobody is billed a negative share.
+2. Nobody is billed a negative share, of the water or of the invoice.
 3. A lower reading counts as a rollover only when it's marked as one, and a replacement neither adds
    water nor loses any. Both are judged against the last real entry, and never against an estimate.
 4. A meter that measured less than its children is flagged, and so is a suspicious loss.
@@ -21,6 +22,9 @@
    them all. From its first entry to a real one that has caught up with the estimates, that's exactly
    what its dials show.
 8. An estimate never passes for a reading, and later entries never change it.
+9. The apartments' shares of the invoice and the owner's add up to it exactly.
+10. An apartment's share of the invoice is less than a cent from its exact part.
+11. Without `--invoice`, a report says nothing of money. With it, no figure for water changes.
 
 ## Other rules
 - A meter's entries are in date order, with at most one on a day. A replacement counts as that day's
@@ -45,3 +49,5 @@
 - A statement leaves out a common meter or a riser that had nothing to share.
 - A reading, an estimate or a total that's too large to hold, at about 9 × 10^15 cubic meters, is
   refused.
+- An invoice with a third decimal place is refused even if that's a zero, as in `1.000`. Like the
+  outline's numbers, it may have leading zeros, or digits on just one side of its point.

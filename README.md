@@ -74,6 +74,11 @@ said 5.
 - Lower readings and rollover marks are judged against the last real entry.
 - Leave an `unread` line in the outline once it's been billed, so that the next bill can settle it.
 
+**If you add a nearer entry after a bill has gone out, make that bill again.** Each run picks the
+nearest entry afresh. Say a bill to April 1 used a reading of March 29, and you then add one of April 2.
+The next period starts from April 2, so the water between the two is on neither statement's own use
+until the first bill is made again.
+
 ## The report
 ```
 Water from 2026-01-01 to 2026-04-01, in cubic meters
