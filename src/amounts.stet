@@ -1,4 +1,4 @@
-// The numbers that an outline holds. They're all exact decimals, so no water is lost to rounding.
+// The numbers in an outline or an invoice. They're exact decimals, so nothing is lost to rounding.
 
 pub type CubicMeters = Decimal(3)  // The last place is a liter.
 pub type Volume = CubicMeters where it >= 0
@@ -6,6 +6,7 @@ pub type Volume = CubicMeters where it >= 0
 pub type Hundredths = Decimal(2)
 pub type Area = Hundredths where it > 0
 pub type Percent = Hundredths where 0 <= it <= 100
+pub type Money = Hundredths where 0 <= it <= 999_999_999_999.99
 
 // Whether `part` is less than one liter from `liters` × `weight` / `all_weights`.
 pub spec fn is_in_proportion(part: Int, liters: Int, weight: Int, all_weights: Int) -> Bool {

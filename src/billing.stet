@@ -18,6 +18,9 @@ pub type Bill {
 // Every apartment's shares and the owner's.
 pub spec fn Bill.liters(self) -> Int { statement_liters(@statements) + charge_liters(@owner) }
 
+// The water that the apartment is billed for.
+pub fn Statement.total(self) -> Volume { @charges.sum(charge => CubicMeters(charge.share)) }
+
 spec fn charge_liters(charges: [Charge]) -> Int { charges.sum(charge => charge.share.units) }
 
 spec fn own_liters(charges: [Charge]) -> Int {
