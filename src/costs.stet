@@ -8,6 +8,15 @@ pub type Costs {
   pub readonly owner: Money,
 }
 
+// What one statement says of the invoice.
+pub data Cost { invoice: Money, share: Money }
+
+pub fn Costs.of_apartment(self, at: Int) -> Cost {
+  Cost { invoice: @invoice, share: @apartments[at] }
+}
+
+pub fn Costs.of_owner(self) -> Cost { Cost { invoice: @invoice, share: @owner } }
+
 // Each apartment pays its part to the nearest cent, and the owner pays the rest.
 //
 // Rounding up can ask for more cents than the invoice has, which would leave the owner a negative

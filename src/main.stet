@@ -46,11 +46,11 @@ fn main() -> u8 {
   claim if report.write failed _ { result == 1 }
   claim if io.with_stdout failed _ { result == 3 }
   claim if result == 0 {
-    after report.write(_, _, _) returned _ { io.with_stdout returned _ }
+    after report.write(_, _, _, _) returned _ { io.with_stdout returned _ }
   }
 
   // The report is made from all that was read, for the dates that were asked for.
-  claim before report.write(outline, from, to) {
+  claim before report.write(outline, from, to, _) {
     last read_input returned whole
       and last cli.read<Options> returned asked
       and outline == whole

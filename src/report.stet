@@ -1,18 +1,25 @@
 // Turns an outline into the whole report. Nothing here or below uses a port.
 import time
+import ./amounts { Money }
 import ./annotated_tree
 import ./balance
 import ./billing
+import ./costs
 import ./mistake { Mistake }
 import ./outline { Block }
 import ./readings { Period }
 import ./statements
 
 // A date that's left out is that of the main meter's first or last reading.
-pub fn write(input: [u8], from: time.Date? = none, to: time.Date? = none) -> Text {
+pub fn write(
+  input: [u8],
+  from: time.Date? = none,
+  to: time.Date? = none,
+  invoice: Money? = none,
+) -> Text {
   // The shares that are printed add up to what the main meter's readings show for the period that
   // was asked for.
-  claim before statements.summary(printed) {
+  claim before statements.summary(printed, _) {
     last outline.parse returned main_meter
       and last billing_period returned days
       and days.from == (from else main_meter.history.points.first()?.entry.date())
@@ -25,14 +32,18 @@ pub fn write(input: [u8], from: time.Date? = none, to: time.Date? = none) -> Tex
   root = balance.measure(block, period)
   proof readings.counts_real_use(block.history, period, root.measured.units)
   bill = billing.bill(root)
+  split = invoice.map(amount => costs.split(amount, bill))
   var sections: List<Text> = [
     "Water from {period.from} to {period.to}, in cubic meters\n",
     annotated_tree.draw(root),
-    statements.summary(bill),
+    statements.summary(bill, split),
   ]
 
-  for statement in bill.statements { sections.push(statements.for_apartment(statement)) }
-  sections.push(statements.for_owner(bill.owner))
+  for at, statement in bill.statements {
+    sections.push(statements.for_apartment(statement, split?.of_apartment(at)))
+  }
+
+  sections.push(statements.for_owner(bill.owner, split?.of_owner()))
   sections.join("\n")
 }
 

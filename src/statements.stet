@@ -1,24 +1,27 @@
 // Writes a bill as a summary, and as a statement for each apartment and for the owner.
 import unicode
-import ./amounts { CubicMeters }
+import ./amounts { CubicMeters, Money }
 import ./billing { Bill, Charge }
+import ./costs { Cost, Costs }
 import ./names
 import ./pools { Pool, Source }
 import ./readings { Basis, Entry, Reading }
 import ./syntax { Rule }
 
-pub fn summary(bill: Bill) -> Text {
+pub fn summary(bill: Bill, split: Costs? = none) -> Text {
   var rows: List<List<Text>> = [["Billed to", "Own use", "Common use", "Unexplained", "Total"]]
+  if split is not none { rows[0].push("Cost") }
   var everyone = Totals {}
-  for statement in bill.statements {
-    rows.push(Totals.of(statement.charges).row(statement.apartment.name))
+  for at, statement in bill.statements {
+    cost = split.map(all => all.apartments[at])
+    rows.push(Totals.of(statement.charges).row(statement.apartment.name, cost))
     everyone.add(statement.charges)
   }
 
   everyone.add(bill.owner)
-  rows.push(Totals.of(bill.owner).row(names.owner))
-  rows.push(everyone.row(names.everyone))
-  unicode.format_table(rows, [:left, :right, :right, :right, :right])
+  rows.push(Totals.of(bill.owner).row(names.owner, split?.owner))
+  rows.push(everyone.row(names.everyone, split?.invoice))
+  unicode.format_table(rows, [:left, :right, :right, :right, :right, :right])
 }
 
 type Totals { own_use: CubicMeters = 0, common_use: CubicMeters = 0, unexplained: CubicMeters = 0 }
@@ -45,11 +48,13 @@ fn Totals.add(edit self, charges: [Charge]) {
 
 fn Totals.all(self) -> CubicMeters { @own_use + @common_use + @unexplained }
 
-fn Totals.row(self, name: Str) -> List<Text> {
-  [name, "{@own_use}", "{@common_use}", "{@unexplained}", "{@all()}"]
+fn Totals.row(self, name: Str, cost: Money?) -> List<Text> {
+  var cells: List<Text> = [name, "{@own_use}", "{@common_use}", "{@unexplained}", "{@all()}"]
+  if cost is some(amount) { cells.push("{amount}") }
+  cells
 }
 
-pub fn for_apartment(statement: billing.Statement) -> Text {
+pub fn for_apartment(statement: billing.Statement, cost: Cost? = none) -> Text {
   apartment = statement.apartment
   area = if apartment.area is some(size) {
     ", area {size.text().without_trailing_zeros()}"
@@ -58,11 +63,12 @@ pub fn for_apartment(statement: billing.Statement) -> Text {
   }
 
   heading = "Statement for {apartment.name}{area}"
-  page(heading, describe_basis(apartment.basis), statement.charges, pool => rule_phrase(pool.rule))
+  basis = describe_basis(apartment.basis)
+  page(heading, basis, statement.charges, cost, pool => rule_phrase(pool.rule))
 }
 
-pub fn for_owner(charges: [Charge]) -> Text {
-  page("Statement for the owner", [], charges, owner_phrase)
+pub fn for_owner(charges: [Charge], cost: Cost? = none) -> Text {
+  page("Statement for the owner", [], charges, cost, owner_phrase)
 }
 
 fn owner_phrase(pool: Pool) -> Text {
@@ -79,7 +85,13 @@ table rule_phrase(rule: Rule) -> Text {
 }
 
 // `reason` says why a part of a shared pool is on this statement.
-fn page(heading: Str, basis: [Text], charges: [Charge], reason: fn(Pool) -> Text) -> Text {
+fn page(
+  heading: Str,
+  basis: [Text],
+  charges: [Charge],
+  cost: Cost?,
+  reason: fn(Pool) -> Text,
+) -> Text {
   var rows: List<List<Text>> = basis.map(line => ["  {line}"])
   for source in Source.all {
     for charge in charges {
@@ -90,6 +102,9 @@ fn page(heading: Str, basis: [Text], charges: [Charge], reason: fn(Pool) -> Text
   }
 
   rows.push(["  Total", "{Totals.of(charges).all()}"])
+  if cost is some(due) {
+    rows.push(["  Share of the invoice of {due.invoice}", "{due.share}"])
+  }
 
   // The heading is a table of its own, which makes its name safe to print like the others.
   var text = unicode.format_table([[heading]], []) + unicode.format_table(rows, [:left, :right])
