@@ -32,6 +32,13 @@ pub fn parse_percent(word: Str) -> Percent? {
   Percent.of(try Hundredths.read(number))
 }
 
+// Decimal's own reader also takes zeros past the last place, but 1.000 may well mean a thousand.
+pub fn parse_money(word: Str) -> Money? {
+  (_, places) = word.cut('.')
+  if not is_plain_number(word) or (places is some(digits) and digits.size > 2) { return none }
+  Money.of(try Hundredths.read(word))
+}
+
 test "a volume is a plain number with at most three decimal places" {
   expect parse_volume("00120") == 120
   expect parse_volume("0.125") == 0.125
@@ -47,4 +54,17 @@ test "an area is above zero" {
 test "a percentage has its sign, and is at most 100" {
   expect parse_percent("0%") == 0 and parse_percent("2.5%") == 2.5 and parse_percent("100%") == 100
   expect parse_percent(each("5", "%", "-1%", "100.01%")) is none
+}
+
+test "money is a plain number with at most two decimal places, up to 999999999999.99" {
+  expect parse_money(each("0", "0.00", "000")) == 0
+  expect parse_money(each("0.5", "0.50", ".5")) == 0.5
+  expect parse_money(each("12", "012", "12.")) == 12
+  expect parse_money("999999999999.99") == 999_999_999_999.99
+  expect parse_money(each("1000000000000", "9".repeat(20), "12.345", "12.340", "1.000")) is none
+  expect parse_money(each("", ".", "1.2.", "-0", "+1", "1e3", "1,50", "1_000", "$1", " 1")) is none
+}
+
+test "every amount of money reads back as it's printed" (amount: Money) {
+  expect parse_money("{amount}") == amount
 }

@@ -84,6 +84,25 @@ test "a period without readings at both ends is refused" with scenarios {
   })
 }
 
+test "--invoice is split for the period that's chosen" with scenarios {
+  with_tool(() => {
+    january = run_command("in --to 2026-02-01 --invoice 100.2")
+    expect january.exit_code == 0
+    expect january.stdout == report.write(house, to: time.Date.of(2026, 2, 1), invoice: 100.20)
+    expect run_command("in --invoice 0").stdout.contains("  Share of the invoice of 0.00  ")
+    expect run_command("--help").stdout.contains("--invoice AMOUNT")
+  })
+}
+
+test "an invoice that isn't a plain amount is a wrong option" with scenarios {
+  amount = each("12.345", "1e3", "12.340", "-5", "+5", "1,50", "€5", "1000000000000", "")
+  with_tool(() => {
+    wrong = run_command("in --invoice {amount}")
+    expect wrong.exit_code == 2 and wrong.stdout == ""
+    expect wrong.stderr.lines()[0].contains("--invoice")
+  })
+}
+
 test "a mistake in the outline gives its line, and no report" with scenarios {
   with_tool(() => {
     expect run_command("", input: house.replace(" rollover 3 digits", "")) == refused(
