@@ -310,11 +310,11 @@ fn rows(section: Str) -> List<Text> {
 
 // The report on February, in sections. A date is given only if the main meter's readings go past
 // it.
-fn Model.report(self) -> List<Text> {
+fn Model.report(self, invoice: Money? = none) -> List<Text> {
   dial = @meters[0].plan.dial
   from = if dial.january is none { none } else { time.Date.of(2026, 2, 1) }
   to = if dial.march is none { none } else { time.Date.of(2026, 3, 1) }
-  write(@outline(), from, to).split_text("\n\n").map(section => "{section}")
+  write(@outline(), from, to, invoice).split_text("\n\n").map(section => "{section}")
 }
 
 // A meter's row in the tree, without its branches.
@@ -478,6 +478,55 @@ test "each statement's lines add up, and the statements add up to the main meter
   }
 
   expect billed == model.meters[0].measured
+}
+
+fn money(cents: Int) -> Text { "{cents / 100}.{(cents % 100).zero_pad(2)}" }
+
+// Each apartment's share of an invoice, and then the owner's.
+fn Model.costs(self, cents: Int) -> List<Int> {
+  whole = @meters[0].measured
+  if whole == 0 { return List.filled(@flats().size, 0) + [cents] }
+  exact = @summary()[..@flats().size].map(row => i128(cents) * last_figure(row))
+  var shares = exact.map(part => Int((2 * part + whole) / (2 * whole)))
+
+  // Until the owner's share isn't negative, the one that's furthest above its part loses a cent.
+  while shares.sum() > cents {
+    at = List
+        .filled_by(shares.size, at => Int(at))
+        .max_by(at => (i128(shares[at]) * whole - exact[at], at))
+      else panic("someone has a share")
+    shares[at] -= 1
+  }
+
+  shares + [cents - shares.sum()]
+}
+
+test "an invoice adds the model's costs to the report, and changes nothing else" (
+  first: Plan,
+  others: List<Plan>,
+  invoice: Money,
+) {
+  model = Model.of(first, others)
+  plain = model.report()
+
+  // Odd cents often round up to more than the invoice.
+  for amount in [invoice, 0.03, 100.01] {
+    sections = model.report(amount)
+    whole = money(amount.units)
+    shares = model.costs(amount.units).map(cents => money(cents))
+    expect sections.size == plain.size and sections[..2] == plain[..2]
+    expect rows(sections[2]).size == shares.size + 1
+    for at, cost in shares + [whole] {
+      expect rows(sections[2])[at] == "{rows(plain[2])[at]} {cost}"
+    }
+
+    for at, share in shares {
+      var lines = rows(plain[3 + at])
+      total = lines.find_where(line => line.starts_with("Total")) else panic("no total")
+      lines.insert(total + 1, "Share of the invoice of {whole} {share}")
+      expect rows(sections[3 + at]) == lines
+    }
+  }
 }
 
 // Replaces one line of the outline, and returns the line that's blamed, or none if there's a

@@ -2,11 +2,17 @@
 # Runs very wide, very deep and very long outlines through the built program, $PROGRAM.
 set -eu
 
-# Checks the summary's last row, without its padding.
+# Checks the summary's last row, without its padding. Then adds the largest invoice, and checks that
+# the statements' shares add up to it, and that none has a sign.
 expect_totals() {
   "$PROGRAM" "$1" > out
   totals=$(grep '^In all' out | tr -s ' ')
   [ "$totals" = "In all $2" ] || { echo "$1: expected '$2', but got '$totals'"; exit 1; }
+
+  "$PROGRAM" "$1" --invoice 999999999999.99 > out
+  cents=$(awk '/^  Share of the invoice .* [0-9.]+$/ { sub(/\./, "", $NF); sum += $NF }
+    END { printf "%.0f", sum }' out)
+  [ "$cents" = 99999999999999 ] || { echo "$1: the shares come to $cents cents"; exit 1; }
 }
 
 block='function block(indent, heading, used) {
@@ -66,3 +72,8 @@ awk "$block"' BEGIN {
   }
 }' > away
 expect_totals away '290000.000 0.000 110000.000 400000.000'
+
+# Each of those apartments' parts of 500.00 is half a cent, so only the first half can round up.
+"$PROGRAM" away --invoice 500 > out
+runs=$(awk '/^  Share of the invoice/ { print $NF }' out | uniq -c | tr -s ' \n' ' ')
+[ "$runs" = ' 50000 0.01 50001 0.00 ' ] || { echo "away: the shares are$runs"; exit 1; }
