@@ -8,9 +8,9 @@ pub type Area = Hundredths where it > 0
 pub type Percent = Hundredths where 0 <= it <= 100
 pub type Money = Hundredths where 0 <= it <= 999_999_999_999.99
 
-// Whether `part` is less than one liter from `liters` × `weight` / `all_weights`.
-pub spec fn is_in_proportion(part: Int, liters: Int, weight: Int, all_weights: Int) -> Bool {
-  (part - 1) * all_weights < liters * weight < (part + 1) * all_weights
+// Whether `part` is less than one liter, or one cent, from `whole` × `weight` / `all_weights`.
+pub spec fn is_in_proportion(part: Int, whole: Int, weight: Int, all_weights: Int) -> Bool {
+  (part - 1) * all_weights < whole * weight < (part + 1) * all_weights
 }
 
 // Decimal's own reader also takes signs and exponents, which on a dial can only be typing mistakes.

@@ -19,7 +19,13 @@ pub type Bill {
 pub spec fn Bill.liters(self) -> Int { statement_liters(@statements) + charge_liters(@owner) }
 
 // The water that the apartment is billed for.
-pub fn Statement.total(self) -> Volume { @charges.sum(charge => CubicMeters(charge.share)) }
+pub fn Statement.total(self) -> Volume {
+  claim result.units == @liters()
+
+  @charges.sum(charge => CubicMeters(charge.share))
+}
+
+pub spec fn Statement.liters(self) -> Int { charge_liters(@charges) }
 
 spec fn charge_liters(charges: [Charge]) -> Int { charges.sum(charge => charge.share.units) }
 

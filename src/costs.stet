@@ -7,9 +7,16 @@ pub type Costs {
   pub readonly apartments: List<Money>,  // in the order of the bill's statements
   pub readonly owner: Money,
 }
+  claim @apartments.sum(share => share.units) + @owner.units == @invoice.units
 
 // What one statement says of the invoice.
 pub data Cost { invoice: Money, share: Money }
+
+// However the others round, I pay less than a cent from my exact part, and nothing for no water.
+pub spec fn Cost.is_fair(self, liters: Int, all_liters: Int) -> Bool {
+  if liters == 0 { return @share == 0 }
+  amounts.is_in_proportion(@share.units, @invoice.units, liters, all_liters)
+}
 
 pub fn Costs.of_apartment(self, at: Int) -> Cost {
   Cost { invoice: @invoice, share: @apartments[at] }
@@ -17,22 +24,71 @@ pub fn Costs.of_apartment(self, at: Int) -> Cost {
 
 pub fn Costs.of_owner(self) -> Cost { Cost { invoice: @invoice, share: @owner } }
 
+// The invoice times `liters` / `all_liters`, to the nearest cent, where half a cent rounds up.
+spec fn nearest_cents(invoice: Money, liters: Int, all_liters: Int) -> Int {
+  if all_liters <= 0 { 0 } else { (2 * invoice.units * liters + all_liters) / (2 * all_liters) }
+}
+
 // Each apartment pays its part to the nearest cent, and the owner pays the rest.
 //
 // Rounding up can ask for more cents than the invoice has, which would leave the owner a negative
 // share. So the cents are handed out while they last, to the largest remainders first.
 pub fn split(invoice: Money, bill: Bill) -> Costs {
+  spec all_liters = bill.main_use.units
+  spec rounded =
+    bill.statements.map(statement => nearest_cents(invoice, statement.liters(), all_liters))
+  claim result.invoice == invoice and result.apartments.size == bill.statements.size
+  claim if rounded.sum() <= invoice.units {
+    every at, share in result.apartments { share.units == rounded[at] }
+  } else {
+    result.owner == 0 and every at, share in result.apartments { share.units <= rounded[at] }
+  }
+
+  claim if all_liters == 0 { result.owner == invoice }
+
+  claim every at, share in result.apartments {
+    Cost { invoice, share }.is_fair(bill.statements[at].liters(), all_liters)
+  }
+
   parts = bill.statements.map(statement => Part.of(invoice, statement.total(), bill.main_use))
   var apartments: List<Money> = parts.map(part => part.rounded_down)
   var owner: Money = invoice - apartments.sum(share => Hundredths(share))
   order = List.filled_by(parts.size, at => Int(at)).sorted_by(at => -parts[at].remainder)
-  for at in order {
+  prove every at, part in parts {
+    part.nearest.units == rounded[at] and part.rounded_down <= part.nearest
+  }
+
+  for done, at in order {
+    invariant apartments.size == parts.size
+    invariant every other, share in apartments { share <= parts[other].nearest }
+    invariant every other in order[..done] { apartments[other] == parts[other].nearest }
+
     if owner == 0 { break }
     owner -= parts[at].nearest - apartments[at]
     apartments[at] = parts[at].nearest
   }
 
+  prove every at, share in apartments { share.units <= rounded[at] }
+  prove if owner > 0 {
+    every at in 0..parts.size { apartments[at].units == rounded[at] }
+  } by {
+    prove every at in 0..parts.size { order.has(at) }
+  }
+
+  proof short_of_total(apartments, rounded)
   Costs { invoice, apartments, owner }
+}
+
+// If no share is above its limit, they reach the limits' total only when each is at its own.
+proof fn short_of_total(shares: [Money], limits: [Int]) {
+  require shares.size == limits.size, every at, share in shares { share.units <= limits[at] }
+  claim shares.sum(share => share.units) <= limits.sum()
+  claim (shares.sum(share => share.units) == limits.sum())
+    == every at, share in shares { share.units == limits[at] }
+
+  if shares.size > 0 {
+    short_of_total(shares[..shares.size - 1], limits[..limits.size - 1])
+  }
 }
 
 // An apartment's exact part of the invoice is `rounded_down`, and `remainder` / the main meter's

@@ -27,6 +27,33 @@ pub fn write(
       and main_meter.history.shows(days, printed.liters())
   }
 
+  // The invoice is split over that same bill, and each statement gets its own share of it.
+  claim before statements.summary(printed, printed_costs) {
+    match invoice {
+      none => printed_costs is none
+      some(amount) => last costs.split(amount, printed) returned made and printed_costs == made
+    }
+  }
+
+  claim before statements.for_apartment(statement, cost) {
+    last billing.bill returned whole and match invoice {
+      none => cost is none
+      some(amount) => cost is some(due)
+        and due.invoice == amount
+        and due.is_fair(statement.liters(), whole.main_use.units)
+    }
+  }
+
+  claim before statements.for_owner(_, cost) {
+    match invoice {
+      none => cost is none
+      some(amount) => last costs.split returned made
+        and cost is some(due)
+        and due.invoice == amount
+        and due.share == made.owner
+    }
+  }
+
   block = outline.parse(decode(input))
   period = billing_period(block, from, to)
   root = balance.measure(block, period)
