@@ -6,6 +6,7 @@ marked, a summary, and a statement for each apartment and for the owner.
     stet build -o tmp/meter-tree
     tmp/meter-tree examples/elm-street.txt
     tmp/meter-tree --from 2026-01-01 --to 2026-04-01 < examples/elm-street.txt
+    tmp/meter-tree --invoice 812.40 examples/elm-street.txt
 
 The period runs from the main meter's first reading to its last, unless `--from` or `--to` says
 otherwise. The main meter needs a reading or a replacement on both days. Every other meter needs an
@@ -125,6 +126,23 @@ Statement for Flat 1, area 54
   have counted beyond the first of those entries, and `5.000 carried forward` is what's left of a high
   estimate to work off.
 
+### The invoice
+`--invoice AMOUNT` splits the utility's invoice for the period. AMOUNT is a plain number from 0 to
+999999999999.99, with at most two decimal places, and no sign, exponent, comma or currency. The summary
+gets a last column, `Cost`, and every statement gets a line after its total:
+
+```
+  Total                                          43.271
+  Share of the invoice of 812.40                 203.79
+```
+
+- An apartment's share is the invoice times its `Total`, divided by the main meter's use, rounded to the
+  nearest cent. Half a cent rounds up.
+- The owner's share is the rest. If the main meter measured nothing, that's all of it.
+- If the rounded shares come to more than the invoice, the owner pays 0.00 and not a negative amount.
+  As few apartments as it takes are rounded down instead: those that rounding had raised the most, and
+  the later in the outline on a tie. So three equal shares of 200.00 are 66.67, 66.67 and 66.66.
+
 [NOTES.md](NOTES.md) has the finer rules, and the choices that the spec left open.
 
 ## What's proved, and what's tested
@@ -161,11 +179,20 @@ into text. They hold for every calculation that finishes.
   only once no unexplained water is billed.
 - Sharing is never refused if every apartment has an area.
 
-**Proved of the command:** it hands on all of its input, and the dates that the options give. If it
-finds a mistake in the outline, it prints no report and exits with 1. It exits with 2 if reading the
-input fails, and with 3 if writing the report fails, unless a closed pipe ends it first.
+**Proved of the invoice:**
+- The apartments' shares and the owner's add up to it exactly.
+- An apartment's share is less than a cent from its exact part, and is nothing if it's billed no water.
+  If the main meter measured nothing, the owner pays it all.
+- Each apartment's share is its part to the nearest cent, with half a cent rounded up, unless those
+  would come to more than the invoice. Then the owner pays nothing, and no apartment pays more than
+  that rounded part.
 
-**Checked at run time:** every reading and share has a type that can't hold a negative amount.
+**Proved of the command:** it hands on all of its input, and the dates and the invoice that the options
+give. If it finds a mistake in the outline, it prints no report and exits with 1. It exits with 2 if
+reading the input fails, and with 3 if writing the report fails, unless a closed pipe ends it first.
+
+**Checked at run time:** every reading, and every share of the water or the invoice, has a type that
+can't hold a negative amount.
 
 **Only tested:**
 - Reading the options and the outline, finding its mistakes and their lines, and accepting a valid
@@ -175,13 +202,16 @@ input fails, and with 3 if writing the report fails, unless a closed pipe ends i
 - That an area is asked for just where water is shared by area.
 - That each meter's common or unexplained water is billed exactly once, and who gets a spare liter.
 - The proportions of the cuts on a bill. They're proved only of the function that makes them.
+- Which apartments are rounded down when their shares would come to more than the invoice.
+- That an invoice changes nothing in a report but its own column and lines.
 - The printed text, including the tree's dates and marks for estimates, the entries that a statement
   lists, and what it calls counted earlier or carried forward.
 - The exit codes for the help and for a wrong option.
 
 The printed tree, summary and statements are compared with a separate model on generated buildings,
 which have rollovers, replacements, late and unread entries, readings outside the period, and
-fractional areas and tolerances. So are single meters with long histories, ties and refusals. Slips are
-made on each of the buildings' lines in turn, and have to be refused with the right line. So do stray
-line breaks, and names that read the same. The built program is run on 100,000 apartments, on as many
-unread entries, and with nowhere to write its output.
+fractional areas and tolerances, with and without an invoice. So are single meters with long histories,
+ties and refusals. Slips are made on each of the buildings' lines in turn, and have to be refused with
+the right line. So do stray line breaks, and names that read the same. The built program is run on
+100,000 apartments and on as many unread entries, with and without an invoice, and with nowhere to
+write its output.
