@@ -149,15 +149,23 @@ gets a last column, `Cost`, and every statement gets a line after its total:
 The proofs begin once the outline has been read into a tree, and end before the figures are turned
 into text. They hold for every calculation that finishes.
 
+Below, what a meter *used* or *measured* includes its estimates, so it can differ from the water that
+really passed. A high estimate can bill an apartment for more than its dial shows. Water that a low one
+misses counts as unexplained, so the neighbors may pay for it. Settling the estimate doesn't undo that.
+
 **Proved of the meters:**
 - A reading that's lower than the last real one is accepted only if it's marked as a rollover.
-- Each meter's use is the difference between the counts of its nearest entries in its window, as
-  defined above. Its uses in two consecutive periods of one outline add up to its use over both.
-- From a meter's first entry to a real one that has caught up with the estimates, it counts exactly the
-  sum of the steps between its readings, across rollovers and replacements. A use that the calculation
-  doesn't call estimated is exactly that sum too, between its own two entries.
-- An estimate is the number given, or else the average described above. Adding an entry changes no
-  earlier estimate, total or count. The main meter and meters with children have no estimates.
+- A meter's use is its count at the end of the period less its count at the start, each taken from the
+  nearest entry in its window.
+- A meter's uses in two consecutive periods add up to its use over both, if both bills are made from
+  the same outline.
+- Once a real reading has caught up with the estimates, the meter has counted exactly what its dials
+  show since its first entry, across rollovers and replacements.
+- A use that isn't marked as estimated is exactly what the dials show between its two entries.
+- An estimate is the number given, or else the average described above. The main meter and meters with
+  children have no estimates.
+- Adding an entry after a meter's last one changes none of its estimates, totals or counts so far.
+  Adding one further back can change those that follow it.
 - Each meter has its own sharing rule, tolerance and window, or else its parent's.
 - A meter that measured less than its children is flagged, where a child that's short itself counts
   as what its own children used. Any other meter with children is flagged exactly when its loss is
@@ -168,12 +176,13 @@ into text. They hold for every calculation that finishes.
   for the exact days that were asked for.
 - Each apartment gets one statement. It's never billed more for its own use than its meter measured,
   and it's billed all of that if the main meter covers the building's own and common use.
-- Every share is part of the water that one meter's children don't account for. No share is negative,
-  or more than that water.
+- Every share comes from one meter's own use, common use or unexplained water. No share is negative, or
+  more than that water.
 - No apartment pays for a riser that has only other apartments below it, or for a neighbor's own use.
-- An apartment's share is less than a liter from its exact part of what's left after any cut, under
-  that meter's rule and among the apartments that it serves. The owner pays only where the rule gives
-  none of them any weight.
+- A meter's water, after any cut, is shared by its rule among the apartments that it serves. Each share
+  is less than a liter from its exact part.
+- The owner is billed water only under `share owner`, or where there's no apartment to share it, or no
+  use to share it by.
 - A common meter or a riser with nothing to share is on nobody's statement.
 - Nothing is cut unless the main meter measured less than its children. Own and common use are cut
   only once no unexplained water is billed.
@@ -183,9 +192,9 @@ into text. They hold for every calculation that finishes.
 - The apartments' shares and the owner's add up to it exactly.
 - An apartment's share is less than a cent from its exact part, and is nothing if it's billed no water.
   If the main meter measured nothing, the owner pays it all.
-- Each apartment's share is its part to the nearest cent, with half a cent rounded up, unless those
-  would come to more than the invoice. Then the owner pays nothing, and no apartment pays more than
-  that rounded part.
+- Each apartment's share is its part to the nearest cent, with half a cent rounded up. If those would
+  come to more than the invoice, the owner pays nothing, and no apartment pays more than its rounded
+  part.
 
 **Proved of the command:** it hands on all of its input, and the dates and the invoice that the options
 give. If it finds a mistake in the outline, it prints no report and exits with 1. It exits with 2 if
@@ -198,6 +207,9 @@ can't hold a negative amount.
 - Reading the options and the outline, finding its mistakes and their lines, and accepting a valid
   one. That includes refusing a repeated name, which matters because the proofs know a share's meter
   by its name.
+- That each statement is printed once, with the same figures as the summary. The proofs that the water
+  and the invoice add up are about the summary's figures. The cost on an apartment's statement is proved
+  only to be less than a cent from its exact part.
 - The main meter's default rule, tolerance and window.
 - That an area is asked for just where water is shared by area.
 - That each meter's common or unexplained water is billed exactly once, and who gets a spare liter.
