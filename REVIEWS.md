@@ -41,3 +41,52 @@ ever unread, and the rule is `share equally` unless it says otherwise.
 
 Also tried, and as the documents say: a rollover with the wrong digits, adding a nearer entry after a
 bill, and the open question in NOTES.md (two halves of 100.01 pay 50.01 and 50.00).
+
+## 2027-01-07, at 7cefc1c: no bug found
+This looked where the review above didn't. Tried on the built program:
+- 5,000 generated buildings, each billed for four periods in a row and for all four together. Every
+  meter's uses added up. In every report, each statement's entries gave its own use, its lines gave its
+  row of the summary, and each meter's common or unexplained water was billed exactly once.
+- The same buildings with their settings, entries and children interleaved, with other indentation and
+  comments, without their later entries, and without the old entries that NOTES.md says can be deleted.
+  No report changed. Leaving out `--invoice` changed only its own column and lines.
+- Input that stalls for five minutes, a reader that stalls for two, nonblocking pipes, a terminal that
+  hangs up, signals while reading and writing, a limit on the file's size, and other locales and time
+  zones. No report that was cut short came with exit code 0.
+- Repeated, shortened and empty options, a file name that isn't UTF-8, and names that are keywords.
+- 500 floors of meters in a chain, 500 shared meters over 2,000 apartments, and 5,000 flagged levels
+  above an estimate. Each took about a second or less.
+
+### For the owner to decide
+These also follow the rules as they're written, and the five above are still open. As there, A and B
+are directly under the main meter, each really uses 30 a quarter, all start at 0 on January 1, and the
+rule is `share equally`, unless it says otherwise.
+
+6. **Without `--from`, an invoice is split over the outline's whole history.** A uses 60 in the first
+   quarter and none in the second, and B the reverse. `--invoice 300` for the second quarter bills each
+   150.00, though B used all of its water. The report's first line gives the dates, and the statements
+   list the readings, but nothing warns. Should `--invoice` need `--from` when the main meter has more
+   than two entries?
+7. **A tenant's statement doesn't say that a common meter was estimated.** A garden has
+   `unread 2026-04-01 estimate 40`, and the main meter reads 100. A's statement says
+   `Common use at Garden: 40.000, shared equally`, just as if it had been read, and that's 100.00 of an
+   invoice of 500. Only the tree says `estimated`. The layout is what the ticket asked for, but is it
+   enough for "an estimate never passes for a reading", if a tenant sees just the statement?
+8. **An early reading moves water to the owner for good, with no estimate involved.** Under
+   `share owner` and `window 31 days`, B reads 20 on March 2 and 60 on July 1. The main meter reads 60
+   and 120. The owner pays for 10 in the first quarter, and both apartments are cut in the second. A
+   pays for 55.714 in all and B for 54.286, though each used 60 and nothing leaked. Should what's cut
+   be set against the period before?
+9. **An average may rest on a single day.** B reads 0 on December 31 and 2 on January 1, and then has
+   `unread 2026-04-01`. The estimate is 180. The main meter reads 60 and is flagged, and the bill is
+   cut to 8.571 for A and 51.429 for B. Should so short a history need `estimate NUMBER`?
+10. **A last line that's cut off inside its number is billed.** If the file ends with B's
+    `reading 2026-04-01 3`, without the 0 or a line ending, A is billed 43.500 and B 16.500. The main
+    meter is flagged for a loss, but the exit code is 0. Should a missing last line ending get a warning?
+11. **In an empty building, a spare liter carries the standing charge.** Neither apartment uses any
+    water, and the main meter reads 0.001. Of `--invoice 120`, A pays 120.00 and B nothing, despite
+    `share equally`. At 0.000 the owner would pay it all. Should a fixed charge be split separately?
+12. **Whatever follows a name on its line is part of the name.** `apartment A #behind on rent` prints
+    that remark in the tree, the summary and A's statement. So does a `#` with a no-break space after
+    it, which looks like a comment. `meter Garden share owner` sets no rule, so the apartments pay for
+    the garden. Should such names be refused?
