@@ -1,5 +1,6 @@
 // Whole reports with an invoice.
 import time
+import ./mistake { Mistake }
 import ./report
 
 test "the summary and every statement show their share of the invoice" {
@@ -326,6 +327,66 @@ test "the largest invoice widens the column of figures" {
       Unexplained at Main: 20.000, left to the owner           20.000
       Total                                                    20.000
       Share of the invoice of 999999999999.99         250000000000.00
+
+    """
+}
+
+const two_quarters = """
+  meter Main
+    share equally
+    reading 2026-01-01 0
+    reading 2026-04-01 60
+    reading 2026-07-01 120
+    apartment A
+      reading 2026-01-01 0
+      reading 2026-04-01 60
+      reading 2026-07-01 60
+    apartment Flat #4 # behind on rent
+      reading 2026-01-01 0
+      reading 2026-04-01 0
+      reading 2026-07-01 60
+  """
+
+test "an invoice isn't split over two quarters that nobody asked for" {
+  expect report.write(two_quarters, invoice: 300) fails Mistake {
+    line: 1,
+    message: "Main has an entry on 2026-04-01, between 2026-01-01 and 2026-07-01; "
+      + "give the invoice's dates with both --from and --to",
+  }
+}
+
+test "one date is enough if it leaves a single quarter" {
+  expect report.write(two_quarters, from: time.Date.of(2026, 4, 1), invoice: 300) == """
+    Water from 2026-04-01 to 2026-07-01, in cubic meters
+
+    Meter       Measured  Children  Unexplained
+    Main          60.000    60.000        0.000
+    ├─ A           0.000
+    └─ Flat #4    60.000
+
+    Billed to  Own use  Common use  Unexplained   Total    Cost
+    A            0.000       0.000        0.000   0.000    0.00
+    Flat #4     60.000       0.000        0.000  60.000  300.00
+    The owner    0.000       0.000        0.000   0.000    0.00
+    In all      60.000       0.000        0.000  60.000  300.00
+
+    Statement for A
+      2026-04-01 read 60.000
+      2026-07-01 read 60.000
+      Own use                         0.000
+      Total                           0.000
+      Share of the invoice of 300.00   0.00
+
+    Statement for Flat #4
+      2026-04-01 read 0.000
+      2026-07-01 read 60.000
+      Own use                         60.000
+      Total                           60.000
+      Share of the invoice of 300.00  300.00
+
+    Statement for the owner
+      Total                           0.000
+      Share of the invoice of 300.00   0.00
 
     """
 }
