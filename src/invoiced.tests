@@ -1,5 +1,6 @@
 // Whole reports with an invoice.
 import time
+import ./ledger { date_of }
 import ./mistake { Mistake }
 import ./report
 
@@ -389,4 +390,42 @@ test "one date is enough if it leaves a single quarter" {
       Share of the invoice of 300.00   0.00
 
     """
+}
+
+type Replacements = List<Bool> where it.size <= 4  // Every pair of entries costs a few reports.
+
+test "an invoice is refused just if it spans an entry and a date is left out" (
+  later: Replacements,
+) {
+  var outline = "# The heading is on line 2.\nmeter Main\n  reading {date_of(0)} 0\n"
+  for at, is_replaced in later {
+    day = at + 1
+    outline.add(
+      if is_replaced {
+        "  replaced {date_of(day)} old {day} new {day}\n"
+      } else {
+        "  reading {date_of(day)} {day}\n"
+      }
+    )
+  }
+
+  for end in 1..=later.size {
+    for start in 0..end {
+      both = report.write(outline, date_of(start), date_of(end), 300)
+      for (has_from, has_to) in [(false, false), (false, true), (true, false)] {
+        if (start > 0 and not has_from) or (end < later.size and not has_to) { continue }
+        from: time.Date? = if has_from { date_of(start) } else { none }
+        to: time.Date? = if has_to { date_of(end) } else { none }
+        expect report.write(outline, from, to)
+          == report.write(outline, date_of(start), date_of(end))
+        if end == start + 1 {
+          expect report.write(outline, from, to, 300) == both
+        } else {
+          expect report.write(outline, from, to, 300) fails Mistake { line: 2, message }
+            and message.contains("--from")
+            and message.contains("--to")
+        }
+      }
+    }
+  }
 }

@@ -27,6 +27,15 @@ pub fn write(
       and main_meter.history.shows(days, printed.liters())
   }
 
+  // An invoice is never split across an entry of the main meter, unless both days were given.
+  claim before costs.split(_, _) {
+    last outline.parse returned main_meter
+      and last billing_period returned days
+      and every point in main_meter.history.points {
+        if days.from < point.entry.date() < days.to { from == days.from and to == days.to }
+      }
+  }
+
   // The invoice is split over that same bill, and each statement gets its own share of it.
   claim before statements.summary(printed, printed_costs) {
     match invoice {
