@@ -136,6 +136,10 @@ gets a last column, `Cost`, and every statement gets a line after its total:
   Share of the invoice of 812.40                 203.79
 ```
 
+**Check that the period is the invoice's.** The program can't check that the dates are the invoice's,
+whether you give them or leave them out. If the main meter has an entry strictly between the period's
+two days, `--invoice` is refused unless you give both `--from` and `--to`.
+
 - An apartment's share is the invoice times its `Total`, divided by the main meter's use, rounded to the
   nearest cent. Half a cent rounds up.
 - The owner's share is the rest. If the main meter measured nothing, that's all of it.
@@ -190,6 +194,7 @@ misses counts as unexplained, so the neighbors may pay for it. Settling the esti
 
 **Proved of the invoice:**
 - The apartments' shares and the owner's add up to it exactly.
+- It's never split across an entry of the main meter unless both dates were given.
 - An apartment's share is less than a cent from its exact part, and is nothing if it's billed no water.
   If the main meter measured nothing, the owner pays it all.
 - Each apartment's share is its part to the nearest cent, with half a cent rounded up. If those would
@@ -215,6 +220,7 @@ can't hold a negative amount.
 - That each meter's common or unexplained water is billed exactly once, and who gets a spare liter.
 - The proportions of the cuts on a bill. They're proved only of the function that makes them.
 - Which apartments are rounded down when their shares would come to more than the invoice.
+- That an invoice with a date left out is refused only where it spans an entry, and at which line.
 - That an invoice changes nothing in a report but its own column and lines.
 - The printed text, including the tree's dates and marks for estimates, the entries that a statement
   lists, and what it calls counted earlier or carried forward.

@@ -89,8 +89,20 @@ test "--invoice is split for the period that's chosen" with scenarios {
     january = run_command("in --to 2026-02-01 --invoice 100.2")
     expect january.exit_code == 0
     expect january.stdout == report.write(house, to: time.Date.of(2026, 2, 1), invoice: 100.20)
-    expect run_command("in --invoice 0").stdout.contains("  Share of the invoice of 0.00  ")
+    both_months = run_command("in --from 2026-01-01 --to 2026-03-01 --invoice 0")
+    expect both_months.stdout.contains("  Share of the invoice of 0.00  ")
     expect run_command("--help").stdout.contains("--invoice AMOUNT")
+  })
+}
+
+test "an invoice needs both dates if the main meter was read between them" with scenarios {
+  dates = each("", " --from 2026-01-01", " --to 2026-03-01")
+  with_tool(() => {
+    expect run_command("in --invoice {each("0", "300")}{dates}") == refused(
+      1,
+      "line 1: Main has an entry on 2026-02-01, between 2026-01-01 and 2026-03-01; "
+        + "give the invoice's dates with both --from and --to",
+    )
   })
 }
 

@@ -65,6 +65,7 @@ pub fn write(
 
   block = outline.parse(decode(input))
   period = billing_period(block, from, to)
+  if invoice is not none and (from is none or to is none) { check_no_entry_inside(block, period) }
   root = balance.measure(block, period)
   proof readings.counts_real_use(block.history, period, root.measured.units)
   bill = billing.bill(root)
@@ -110,4 +111,15 @@ fn billing_period(root: Block, from: time.Date?, to: time.Date?) -> Period {
   }
 
   Period { from: start, to: end }
+}
+
+// An entry inside the period may be where one invoice ends and the next begins.
+fn check_no_entry_inside(root: Block, period: Period) {
+  inside = root.history.points.first_where(point => period.from < point.entry.date() < period.to)
+    else return
+  fail Mistake {
+    line: root.line,
+    message: "{root.name} has an entry on {inside.entry.date()}, between {period.from} and "
+      + "{period.to}; give the invoice's dates with both --from and --to",
+  }
 }

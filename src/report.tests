@@ -309,11 +309,12 @@ fn rows(section: Str) -> List<Text> {
 }
 
 // The report on February, in sections. A date is given only if the main meter's readings go past
-// it.
+// it, or if there's an invoice and the main meter was read in the middle of the month.
 fn Model.report(self, invoice: Money? = none) -> List<Text> {
   dial = @meters[0].plan.dial
-  from = if dial.january is none { none } else { time.Date.of(2026, 2, 1) }
-  to = if dial.march is none { none } else { time.Date.of(2026, 3, 1) }
+  needs_both = invoice is not none and dial.mid_february is not none
+  from = if dial.january is none and not needs_both { none } else { time.Date.of(2026, 2, 1) }
+  to = if dial.march is none and not needs_both { none } else { time.Date.of(2026, 3, 1) }
   write(@outline(), from, to, invoice).split_text("\n\n").map(section => "{section}")
 }
 

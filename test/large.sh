@@ -3,16 +3,20 @@
 set -eu
 
 # Checks the summary's last row, without its padding. Then adds the largest invoice, and checks that
-# the statements' shares add up to it, and that none has a sign.
+# the statements' shares add up to it, and that none has a sign. Any further arguments are the
+# invoice's dates.
 expect_totals() {
-  "$PROGRAM" "$1" > out
+  file=$1 expected=$2
+  shift 2
+  "$PROGRAM" "$file" > out
   totals=$(grep '^In all' out | tr -s ' ')
-  [ "$totals" = "In all $2" ] || { echo "$1: expected '$2', but got '$totals'"; exit 1; }
+  [ "$totals" = "In all $expected" ] ||
+    { echo "$file: expected '$expected', but got '$totals'"; exit 1; }
 
-  "$PROGRAM" "$1" --invoice 999999999999.99 > out
+  "$PROGRAM" "$file" --invoice 999999999999.99 "$@" > out
   cents=$(awk '/^  Share of the invoice .* [0-9.]+$/ { sub(/\./, "", $NF); sum += $NF }
     END { printf "%.0f", sum }' out)
-  [ "$cents" = 99999999999999 ] || { echo "$1: the shares come to $cents cents"; exit 1; }
+  [ "$cents" = 99999999999999 ] || { echo "$file: the shares come to $cents cents"; exit 1; }
 }
 
 block='function block(indent, heading, used) {
@@ -50,7 +54,7 @@ awk 'BEGIN {
     printf " reading %d-%02d-01 %d%s\n", 1000 + int(month / 12), 1 + month % 12, month % 100, mark
   }
 }' > long
-expect_totals long '0.000 107999.000 0.000 107999.000'
+expect_totals long '0.000 107999.000 0.000 107999.000' --from 1000-01-01 --to 9999-12-01
 
 # A garden that was read twice, 365 days apart, and then left unread in every month of 9,000 years.
 # It used a cubic meter a day, and the period has 3,287,151 days.
