@@ -314,6 +314,121 @@ test "estimates follow replacements and other estimates, and are cut like any us
     """
 }
 
+test "every statement marks the shared amounts that rest on an estimate" {
+  outline = """
+    meter Main
+      share equally
+      reading 2026-01-01 0
+      reading 2026-02-15 55
+      reading 2026-04-01 120
+      meter Riser
+        reading 2026-01-01 0
+        reading 2026-04-01 62
+        apartment A
+          reading 2026-01-01 0
+          reading 2026-04-01 30
+        apartment B
+          reading 2026-01-01 0
+          reading 2026-04-01 30
+      meter Garden
+        reading 2026-01-01 0
+        unread 2026-04-01 estimate 40
+      meter Cellar
+        share owner
+        reading 2026-01-01 0
+        unread 2026-04-01 estimate 10
+      meter Parking area 2
+        reading 2026-01-01 0
+        reading 2026-04-01 3
+    """
+  expect report.write(outline, time.Date.of(2026, 1, 1), time.Date.of(2026, 4, 1), 600) == """
+    Water from 2026-01-01 to 2026-04-01, in cubic meters
+
+    Meter              Measured  Children  Unexplained
+    Main                120.000   115.000        5.000
+    ├─ Riser             62.000    60.000        2.000
+    │  ├─ A              30.000
+    │  └─ B              30.000
+    ├─ Garden            40.000                         common use, estimated
+    ├─ Cellar            10.000                         common use, estimated
+    └─ Parking area 2     3.000                         common use
+
+    Billed to  Own use  Common use  Unexplained    Total    Cost
+    A           30.000      21.500        3.500   55.000  275.00
+    B           30.000      21.500        3.500   55.000  275.00
+    The owner    0.000      10.000        0.000   10.000   50.00
+    In all      60.000      53.000        7.000  120.000  600.00
+
+    Statement for A
+      2026-01-01 read 0.000
+      2026-04-01 read 30.000
+      Own use                                                      30.000
+      Common use at Garden: 40.000, estimated, shared equally      20.000
+      Common use at Parking area 2: 3.000, shared equally           1.500
+      Unexplained at Main: 5.000, estimates below, shared equally   2.500
+      Unexplained at Riser: 2.000, shared equally                   1.000
+      Total                                                        55.000
+      Share of the invoice of 600.00                               275.00
+
+    Statement for B
+      2026-01-01 read 0.000
+      2026-04-01 read 30.000
+      Own use                                                      30.000
+      Common use at Garden: 40.000, estimated, shared equally      20.000
+      Common use at Parking area 2: 3.000, shared equally           1.500
+      Unexplained at Main: 5.000, estimates below, shared equally   2.500
+      Unexplained at Riser: 2.000, shared equally                   1.000
+      Total                                                        55.000
+      Share of the invoice of 600.00                               275.00
+
+    Statement for the owner
+      Common use at Cellar: 10.000, estimated, left to the owner  10.000
+      Total                                                       10.000
+      Share of the invoice of 600.00                               50.00
+
+    """
+}
+
+test "the mark for an estimate comes after the cut" {
+  outline = """
+    meter Main
+      share equally
+      reading 2026-01-01 0
+      reading 2026-04-01 90
+      apartment A
+        reading 2026-01-01 0
+        reading 2026-04-01 60
+      meter Garden
+        reading 2026-01-01 0
+        unread 2026-04-01 estimate 40
+    """
+  expect report.write(outline) == """
+    Water from 2026-01-01 to 2026-04-01, in cubic meters
+
+    Meter      Measured  Children  Unexplained
+    Main         90.000   100.000        0.000  !! measured 10.000 less than its children, estimates below
+    ├─ A         60.000
+    └─ Garden    40.000                         common use, estimated
+
+    Billed to  Own use  Common use  Unexplained   Total
+    A           54.000      36.000        0.000  90.000
+    The owner    0.000       0.000        0.000   0.000
+    In all      54.000      36.000        0.000  90.000
+
+    Statement for A
+      2026-01-01 read 0.000
+      2026-04-01 read 60.000
+      Own use: 60.000 cut to 54.000                                          54.000
+      Common use at Garden: 40.000 cut to 36.000, estimated, shared equally  36.000
+      Total                                                                  90.000
+      Amounts were cut because the main meter measured less than its children.
+
+    Statement for the owner
+      Total  0.000
+
+    """
+}
+
 test "one reading isn't enough to estimate from" {
   outline = """
     meter Main
