@@ -318,6 +318,12 @@ fn Model.report(self, invoice: Money? = none) -> List<Text> {
   write(@outline(), from, to, invoice).split_text("\n\n").map(section => "{section}")
 }
 
+fn Model.is_estimated(self, at: Int) -> Bool { @meters[at].account.notes.has("estimated") }
+
+fn Model.has_estimates_below(self, at: Int) -> Bool {
+  @positions().any(other => @path(other)[1..].has(at) and @is_estimated(other))
+}
+
 // A meter's row in the tree, without its branches.
 fn Model.tree_row(self, at: Int) -> Text {
   meter = @meters[at]
@@ -330,10 +336,7 @@ fn Model.tree_row(self, at: Int) -> Text {
 
   if @flag(at) is some(flag) {
     notes.insert(0, flag)
-    if @positions()
-        .any(other => @path(other)[1..].has(at) and @meters[other].account.notes.has("estimated")) {
-      notes.push("estimates below")
-    }
+    if @has_estimates_below(at) { notes.push("estimates below") }
   }
 
   if notes.is_empty() { row } else { "{row} {notes.join(", ")}" }
@@ -426,10 +429,12 @@ fn Model.statement(self, payer: Int?) -> List<Text> {
     }
 
     cut = if billed[source] < found { " cut to {cubic(billed[source])}" } else { "" }
+    estimated = if @is_estimated(source) { ", estimated" } else { "" }
+    below = if @has_estimates_below(source) { ", estimates below" } else { "" }
     what = match @column(source) {
       0 => if cut == "" { "Own use" } else { "Own use: {cubic(found)}{cut}" }
-      1 => "Common use at m{source}: {cubic(found)}{cut}, {@reason(source, payer)}"
-      else => "Unexplained at m{source}: {cubic(found)}{cut}, {@reason(source, payer)}"
+      1 => "Common use at m{source}: {cubic(found)}{cut}{estimated}, {@reason(source, payer)}"
+      else => "Unexplained at m{source}: {cubic(found)}{cut}{below}, {@reason(source, payer)}"
     }
 
     lines.push("{what} {cubic(share)}")
@@ -445,7 +450,7 @@ fn Model.statement(self, payer: Int?) -> List<Text> {
   lines
 }
 
-test "each statement has a line for each amount that's due, with its true reason" (
+test "each statement has a line for each amount that's due, with its marks and true reason" (
   first: Plan,
   others: List<Plan>,
 ) {
