@@ -21,7 +21,8 @@
 7. No meter counts water twice or loses any. Its uses in consecutive periods add up to its use over
    them all. From its first entry to a real one that has caught up with the estimates, that's exactly
    what its dials show.
-8. An estimate never passes for a reading, and later entries never change it.
+8. An estimate never passes for a reading, even for someone who sees only their own statement, and
+   later entries never change it.
 9. The apartments' shares of the invoice and the owner's add up to it exactly.
 10. An apartment's share of the invoice is less than a cent from its exact part.
 11. Without `--invoice`, a report says nothing of money. With it, no figure for water changes.

@@ -121,6 +121,10 @@ Statement for Flat 1, area 54
 - The tree gives the dates of a meter's two entries, if either isn't the period's. It says `estimated`
   if either is unread or has a count above its total, and `estimates below` on a flagged meter with an
   estimated one anywhere under it.
+- Every statement marks the shared amounts that rest on an estimate, after the amount and any cut. It
+  says `Common use at Garden: 40.000, estimated, shared equally` if the tree calls that meter
+  `estimated`, and `Unexplained at Main: 5.000, estimates below, shared equally` if an estimated meter
+  is anywhere under it, whether or not it's flagged.
 - A statement lists the entries from the last real one at or before its start. An unread one prints as
   `2026-04-01 not read, use estimated at 30.000`. Then `30.000 counted earlier` is what earlier periods
   have counted beyond the first of those entries, and `5.000 carried forward` is what's left of a high
@@ -182,6 +186,8 @@ misses counts as unexplained, so the neighbors may pay for it. Settling the esti
   and it's billed all of that if the main meter covers the building's own and common use.
 - Every share comes from one meter's own use, common use or unexplained water. No share is negative, or
   more than that water.
+- Common or unexplained water is marked as resting on an estimate exactly when its meter, or one under
+  it, is estimated. Printing that mark is only tested.
 - No apartment pays for a riser that has only other apartments below it, or for a neighbor's own use.
 - A meter's water, after any cut, is shared by its rule among the apartments that it serves. Each share
   is less than a liter from its exact part.
@@ -222,7 +228,7 @@ can't hold a negative amount.
 - Which apartments are rounded down when their shares would come to more than the invoice.
 - That an invoice with a date left out is refused only where it spans an entry, and at which line.
 - That an invoice changes nothing in a report but its own column and lines.
-- The printed text, including the tree's dates and marks for estimates, the entries that a statement
+- The printed text, including the tree's dates, the marks for estimates, the entries that a statement
   lists, and what it calls counted earlier or carried forward.
 - The exit codes for the help and for a wrong option.
 

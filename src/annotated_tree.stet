@@ -45,12 +45,8 @@ fn notes_on(node: Node, period: Period) -> List<Text> {
   days = node.basis.days
   if days != period { notes.push("{days.from} to {days.to}") }
   if node.basis.is_estimated { notes.push("estimated") }
-  if flag is not none and has_estimates_below(node) { notes.push("estimates below") }
+  if flag is not none and node.has_estimates_below { notes.push("estimates below") }
   notes
-}
-
-fn has_estimates_below(node: Node) -> Bool {
-  node.children.any(child => child.basis.is_estimated or has_estimates_below(child))
 }
 
 fn loss_note(node: Node, loss: Volume) -> Text {

@@ -19,7 +19,10 @@ pub type Node {
   pub readonly below: Volume,
   pub readonly children: List<Node>,
   pub readonly apartment_count: Int,  // at or below this node
+  pub readonly has_estimates_below: Bool,
 }
+  claim @has_estimates_below
+    == @children.any(child => child.basis.is_estimated or child.has_estimates_below)
   claim @below.units == @children.sum(child => child.consumption().units)
   claim @apartment_count >= 0
   claim match @kind {
@@ -37,6 +40,9 @@ pub fn Node.consumption(self) -> Volume {
 
 // The water that no child accounts for. For a meter with no children, that's all of it.
 pub fn Node.unaccounted(self) -> Volume { @consumption() - @below }
+
+// Whether this meter is estimated, or any meter under it is.
+pub fn Node.rests_on_estimate(self) -> Bool { @basis.is_estimated or @has_estimates_below }
 
 pub type Flag = less_than_children(Volume) | suspicious_loss(Volume)
 
@@ -81,6 +87,7 @@ pub spec fn Node.is_measure_of(self, block: Block, period: Period, above: Policy
       if above is none { 0 } else { @policy.window },
       @measured.units,
     )
+    and (@basis.is_estimated or block.history.shows(@basis.days, @measured.units))
     and @children.size == block.children.size
     and every at, child in @children { child.is_measure_of(block.children[at], period, @policy) }
 }
@@ -118,6 +125,7 @@ pub fn measure(block: Block, period: Period, above: Policy? = none) -> Node {
     :meter => children.sum(child => child.apartment_count)
   }
 
+  has_estimates_below = children.any(child => child.rests_on_estimate())
   Node {
     line: block.line,
     kind: block.kind,
@@ -129,6 +137,7 @@ pub fn measure(block: Block, period: Period, above: Policy? = none) -> Node {
     below,
     children,
     apartment_count,
+    has_estimates_below,
   }
 }
 

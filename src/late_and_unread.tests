@@ -123,19 +123,19 @@ test "a high estimate is carried forward until it's worked off" {
       2026-07-01 read 15.000 after a 4-digit rollover
       30.000 counted earlier
       5.000 carried forward
-      Own use                                           0.000
-      Unexplained at Main: 24.000, shared equally      12.000
-      Unexplained at Riser: 1.000, shared equally       0.500
-      Total                                            12.500
+      Own use                                                        0.000
+      Unexplained at Main: 24.000, estimates below, shared equally  12.000
+      Unexplained at Riser: 1.000, estimates below, shared equally   0.500
+      Total                                                         12.500
 
     Statement for Flat 2
       2026-04-01 read 135.000
       2026-07-01 read 165.000
       5.000 counted earlier
-      Own use                                      25.000
-      Unexplained at Main: 24.000, shared equally  12.000
-      Unexplained at Riser: 1.000, shared equally   0.500
-      Total                                        37.500
+      Own use                                                       25.000
+      Unexplained at Main: 24.000, estimates below, shared equally  12.000
+      Unexplained at Riser: 1.000, estimates below, shared equally   0.500
+      Total                                                         37.500
 
     Statement for the owner
       Total  0.000
@@ -199,16 +199,16 @@ test "an unread meter is estimated from its own earlier use" {
     Statement for Flat 1
       2026-01-01 read 130.000
       2026-04-01 not read, use estimated at 29.347
-      Own use                                       29.347
-      Unexplained at Main: 10.653, shared by use     3.940
-      Total                                         33.287
+      Own use                                                      29.347
+      Unexplained at Main: 10.653, estimates below, shared by use   3.940
+      Total                                                        33.287
 
     Statement for Flat 2
       2026-01-01 read 50.000
       2026-04-01 read 100.000
-      Own use                                     50.000
-      Unexplained at Main: 10.653, shared by use   6.713
-      Total                                       56.713
+      Own use                                                      50.000
+      Unexplained at Main: 10.653, estimates below, shared by use   6.713
+      Total                                                        56.713
 
     Statement for the owner
       Total  0.000
@@ -236,16 +236,16 @@ test "the next period makes up a low estimate" {
       2026-04-01 not read, use estimated at 29.347
       2026-07-01 read 200.000
       29.347 counted earlier
-      Own use                                       40.653
-      Unexplained at Main: 4.347, shared by use      1.949
-      Total                                         42.602
+      Own use                                                     40.653
+      Unexplained at Main: 4.347, estimates below, shared by use   1.949
+      Total                                                       42.602
 
     Statement for Flat 2
       2026-04-01 read 100.000
       2026-07-01 read 150.000
-      Own use                                    50.000
-      Unexplained at Main: 4.347, shared by use   2.398
-      Total                                      52.398
+      Own use                                                     50.000
+      Unexplained at Main: 4.347, estimates below, shared by use   2.398
+      Total                                                       52.398
 
     Statement for the owner
       Total  0.000
@@ -295,17 +295,17 @@ test "estimates follow replacements and other estimates, and are cut like any us
       2026-04-01 not read, use estimated at 10.000
       2026-07-01 not read, use estimated at 45.500
       10.000 counted earlier
-      Own use: 45.500 cut to 40.950                             40.950
-      Common use at Garden: 9.200 cut to 8.280, shared equally   4.140
-      Total                                                     45.090
+      Own use: 45.500 cut to 40.950                                        40.950
+      Common use at Garden: 9.200 cut to 8.280, estimated, shared equally   4.140
+      Total                                                                45.090
       Amounts were cut because the main meter measured less than its children.
 
     Statement for Flat 2
       2026-04-01 read 0.000
       2026-07-01 read 45.300
-      Own use: 45.300 cut to 40.770                             40.770
-      Common use at Garden: 9.200 cut to 8.280, shared equally   4.140
-      Total                                                     44.910
+      Own use: 45.300 cut to 40.770                                        40.770
+      Common use at Garden: 9.200 cut to 8.280, estimated, shared equally   4.140
+      Total                                                                44.910
       Amounts were cut because the main meter measured less than its children.
 
     Statement for the owner

@@ -35,6 +35,7 @@ pub data Pool {
   source: Source,
   rule: Rule,
   served: Span,
+  rests_on_estimate: Bool,
   found: Volume,   // what the meters show
   billed: Volume,  // what's left of that once it has been cut to fit the main meter
 }
@@ -88,6 +89,7 @@ spec fn keeps_own_use_apart(pools: [Pool]) -> Bool {
 spec fn is_pool_of(node: Node, pool: Pool) -> Bool {
   pool.meter == node.name
     and pool.found.units == max(node.measured.units - node.below.units, 0)
+    and pool.rests_on_estimate == (node.basis.is_estimated or node.has_estimates_below)
     and match pool.source {
       :own_use => node.kind == :apartment and pool.rule == :equally
       :common_use =>
@@ -166,6 +168,11 @@ pub fn divide(root: Node) -> Division {
   // Water that a meter saw has the first call on the main meter's use.
   metered = cut_to_fit(found.metered, root.measured)
   unexplained = cut_to_fit(found.unexplained, root.measured - metered.sum(pool => pool.billed))
+  prove every at: Int { own_billed_liters(unexplained, at) == 0 }
+  prove every at: Int {
+    own_billed_liters(metered, at) <= own_found_liters(found.metered, at)
+  }
+
   Division { apartments: found.apartments, pools: metered + unexplained }
 }
 
@@ -224,6 +231,7 @@ fn Found.add(edit self, node: Node, parent_serves: Span) {
     source,
     rule: if source == :own_use { :equally } else { node.policy.rule },
     served,
+    rests_on_estimate: node.rests_on_estimate(),
     found: node.unaccounted(),
     billed: 0,
   }

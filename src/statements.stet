@@ -119,8 +119,14 @@ fn describe_pool(pool: Pool, reason: Str) -> Text {
   amount = if pool.is_cut() { "{pool.found} cut to {pool.billed}" } else { "{pool.found}" }
   match pool.source {
     :own_use => if pool.is_cut() { "Own use: {amount}" } else { "Own use" }
-    :common_use => "Common use at {pool.meter}: {amount}, {reason}"
-    :unexplained => "Unexplained at {pool.meter}: {amount}, {reason}"
+    :common_use => {
+      mark = if pool.rests_on_estimate { ", estimated" } else { "" }
+      "Common use at {pool.meter}: {amount}{mark}, {reason}"
+    }
+    :unexplained => {
+      mark = if pool.rests_on_estimate { ", estimates below" } else { "" }
+      "Unexplained at {pool.meter}: {amount}{mark}, {reason}"
+    }
   }
 }
 
