@@ -115,6 +115,27 @@ test "an invoice that isn't a plain amount is a wrong option" with scenarios {
   })
 }
 
+test "a second invoice doesn't take the place of the first" with scenarios {
+  with_tool(() => {
+    wrong = run_command("in --to 2026-02-01 --invoice 100 --invoice 200")
+    expect wrong.exit_code == 2 and wrong.stdout == "" and wrong.stderr.contains("--invoice")
+  })
+}
+
+test "an option that's given twice is a wrong option" with scenarios {
+  (name, first, other) = each(
+    ("--invoice", "100", "200"),
+    ("--from", "2026-01-01", "2026-02-01"),
+    ("--to", "2026-02-01", "2026-03-01"),
+  )
+  again = "{name}{each(" ", "=")}{each(first, other)}"
+  with_tool(() => {
+    wrong = run_command("{name} {first} in {again}")
+    expect wrong.exit_code == 2 and wrong.stdout == ""
+    expect wrong.stderr.lines()[0].contains("{name} was given twice")
+  })
+}
+
 test "a mistake in the outline gives its line, and no report" with scenarios {
   with_tool(() => {
     expect run_command("", input: house.replace(" rollover 3 digits", "")) == refused(
