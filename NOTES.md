@@ -27,6 +27,7 @@
 10. An apartment's share of the invoice is less than a cent from its exact part.
 11. Without `--invoice`, a report says nothing of money. With it, no figure for water changes.
 12. An invoice is never split across a main meter's entry unless I gave both days.
+13. No invoice or date that I give is dropped.
 
 ## Other rules
 - A meter's entries are in date order, with at most one on a day. A replacement counts as that day's

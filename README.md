@@ -10,9 +10,12 @@ marked, a summary, and a statement for each apartment and for the owner.
 
 The period runs from the main meter's first reading to its last, unless `--from` or `--to` says
 otherwise. The main meter needs a reading or a replacement on both days. Every other meter needs an
-entry on each, or within its window. The exit code is 0 for a report, even one with flags, 1 for a
-mistake in the outline, 2 for a wrong option or a file that can't be read, and 3 if the output couldn't
-be written. A reader that leaves early, as `| head` does, ends the command with 141.
+entry on each, or within its window.
+
+The exit code is 0 for a report, even one with flags, 1 for a mistake in the outline, 2 for a wrong
+option or a file that can't be read, and 3 if the output couldn't be written. Giving `--invoice`,
+`--from` or `--to` more than once is a wrong option, even with the same value. A reader that leaves
+early, as `| head` does, ends the command with 141.
 
 ## The outline
 [The example](examples/elm-street.txt) begins:
@@ -230,7 +233,7 @@ can't hold a negative amount.
 - That an invoice changes nothing in a report but its own column and lines.
 - The printed text, including the tree's dates, the marks for estimates, the entries that a statement
   lists, and what it calls counted earlier or carried forward.
-- The exit codes for the help and for a wrong option.
+- The exit codes for the help and for a wrong option, and that a repeated option is refused.
 
 The printed tree, summary and statements are compared with a separate model on generated buildings,
 which have rollovers, replacements, late and unread entries, readings outside the period, and

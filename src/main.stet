@@ -78,7 +78,7 @@ fn main() -> u8 {
 
   claim never uses Stdout except [io.with_stdout, cli.read, cli.report, Stdout.flush]
 
-  options = cli.read<Options>("meter-tree", prints_help: false) catch e {
+  options = cli.read<Options>("meter-tree", reject_repeats: true, prints_help: false) catch e {
     return explain_options(e)
   }
 
