@@ -80,3 +80,38 @@ test "a line that ends with a lone CR doesn't swallow the next one" {
     message: "the line has a line break that isn't LF or CR LF",
   }
 }
+
+test "a remark doesn't become part of a name" {
+  name = each("A #behind on rent", "A #\u{a0}behind on rent", "A\u{a0}# away", "A#", "Flat #4 #x")
+  expect parse_lines("meter Main\n  {each("apartment", "meter")} {name}") fails Mistake {
+    line: 2,
+    message: "a # in a name needs a digit right after it, as in `Flat #4`; remove it, "
+      + "or begin a comment by putting an ordinary space on each side of it",
+  }
+}
+
+test "a setting doesn't become part of a name" {
+  setting = each("share owner", "share by area", "tolerance 7.5%", "window 5 days", "window 1 day")
+  heading = each("meter Garden", "apartment A", "meter")
+  expect parse_lines("meter Main\n  {heading} {setting}{each("", " # mine")}") fails Mistake {
+    line: 2,
+    message: "the name ends in `{setting}`, which sets nothing here; "
+      + "put that on a line of its own under a meter, or change the name",
+  }
+}
+
+test "any other words on a heading are its name" {
+  name = each(
+    "Flat #4",
+    "Flat#4b",
+    "#0",
+    "Parking area 2",
+    "Timeshare owner",
+    "Garden Share Owner",
+    "Garden share owner side",
+    "Bay window",
+    "Bay window 32 days",
+    "Low tolerance 5",
+  )
+  expect content("meter {name}{each("", " #", " # share owner #x")}") == :heading(:meter, name)
+}
