@@ -115,3 +115,69 @@ test "any other words on a heading are its name" {
   )
   expect content("meter {name}{each("", " #", " # share owner #x")}") == :heading(:meter, name)
 }
+
+// What might follow a keyword: names, remarks, settings, and near misses of each.
+const phrases = [
+  "Garden",
+  "Café",
+  "2",
+  "area 2",
+  "#4",
+  "No#9",
+  "#",
+  "##4",
+  "#x",
+  "A#",
+  "#\u{664}",
+  "#\u{200b}4",
+  "share",
+  "owner",
+  "by use",
+  "share equally",
+  "share by use",
+  "share by area",
+  "share owner",
+  "share by rooms",
+  "timeshare owner",
+  "tolerance",
+  "5%",
+  "tolerance 0.25%",
+  "tolerance 101%",
+  "window",
+  "1 day",
+  "window 0 days",
+  "window 31 day",
+  "window 32 days",
+  "reading 2026-01-01 5",
+]
+
+const gaps = [" ", "\t", "  ", "\u{a0}", "\u{3000}"]
+
+type Picks = List<(u8, u8)> where 1 <= it.size <= 4
+
+fn sets_something(line: Str) -> Bool {
+  lines = parse_lines(line) catch _ { return false }
+  lines.any(parsed => parsed.content is :share(_) | :tolerance(_) | :window(_))
+}
+
+// This asks the parser what a setting is, by giving it each ending as a line of its own.
+test "a heading is refused just if its name would swallow a remark or a setting" (
+  kind: Kind,
+  picks: Picks,
+) {
+  var typed = ""
+  for (phrase, gap) in picks {
+    typed.add(phrases[Int(phrase) % phrases.size] + gaps[Int(gap) % gaps.size])
+  }
+
+  (name, _) = " {typed.words().list().join(" ")} ".cut_text(" # ")
+  seen = unicode.words(name)
+  has_remark = name.split('#').list()[1..].any(after => after.get(0) is not some('0'..='9'))
+  has_setting =
+    List.filled_by(seen.size, at => seen[at..].join(" ")).any(end => sets_something(end))
+  if seen.is_empty() or has_remark or has_setting {
+    expect parse_lines("\n{kind.name} {typed}") fails Mistake { line: 2, .. }
+  } else {
+    expect content("{kind.name} {typed}") == :heading(kind, name.trim())
+  }
+}
