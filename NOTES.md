@@ -39,6 +39,8 @@
 - A mistake outside the chosen period is still refused. Only the first mistake found is reported.
 - No two meters or apartments may have the same name, even in a different case, or with different
   spaces or invisible characters. A name has to have something that shows.
+- A name that ends in a setting is refused whatever kind of space is between its words, and also if the
+  setting is the whole name.
 - An apartment can't be named "The owner" or "In all", which are rows of the summary.
 - Lines end with LF or CR LF. Any other line break with text on both sides is refused, even in a
   comment.

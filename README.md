@@ -60,6 +60,11 @@ meter Main
 gives its own. The main meter's defaults are `share owner`, `tolerance 10%` and `window 0 days`. A line
 that begins with `#` is a comment, and so is whatever follows a `#` that stands alone.
 
+A heading is refused if its name has a `#` that isn't directly followed by a digit from 0 to 9, or ends
+in words that would be a valid `share`, `tolerance` or `window` line. **Any other words on a heading are
+part of the name, and are printed.** So `Flat #4` and `Parking area 2` are names, and so is
+`Flat 1 behind on rent`.
+
 **Check a rollover's digits yourself.** They're checked only against the reading before, which has to
 fit in them. So `6 digits` typed for a dial of 5 adds 900,000 cubic meters, even if an earlier rollover
 said 5.
@@ -239,6 +244,6 @@ The printed tree, summary and statements are compared with a separate model on g
 which have rollovers, replacements, late and unread entries, readings outside the period, and
 fractional areas and tolerances, with and without an invoice. So are single meters with long histories,
 ties and refusals. Slips are made on each of the buildings' lines in turn, and have to be refused with
-the right line. So do stray line breaks, and names that read the same. The built program is run on
-100,000 apartments and on as many unread entries, with and without an invoice, and with nowhere to
-write its output.
+the right line. So do stray line breaks, names that read the same, and names that would swallow a
+remark or a setting. The built program is run on 100,000 apartments and on as many unread entries, with
+and without an invoice, and with nowhere to write its output.

@@ -83,7 +83,50 @@ fn parse_content(words: [Str]) -> Content {
 
 fn parse_name(words: [Str]) -> Text {
   if words.is_empty() { fail BadLine { message: "the name is missing" } }
-  words.join(" ")
+  name = words.join(" ")
+  if has_stray_hash(name) {
+    fail BadLine {
+      message: "a # in a name needs a digit right after it, as in `Flat #4`; remove it, "
+        + "or begin a comment by putting an ordinary space on each side of it",
+    }
+  }
+
+  if setting_at_end(name) is some(setting) {
+    fail BadLine {
+      message: "the name ends in `{setting}`, which sets nothing here; "
+        + "put that on a line of its own under a meter, or change the name",
+    }
+  }
+
+  name
+}
+
+fn has_stray_hash(name: Str) -> Bool {
+  for at, byte in name.bytes {
+    if byte == '#' and name.get(at + 1) is not some('0'..='9') { return true }
+  }
+
+  false
+}
+
+// A no-break space separates words here too, since the name reads the same with one.
+fn setting_at_end(name: Str) -> Text? {
+  words = unicode.words(name)
+  for size in [2, 3] {
+    ending = words.last_items(size)
+    if is_meter_setting(ending) { return ending.join(" ") }
+  }
+
+  none
+}
+
+fn is_meter_setting(words: [Str]) -> Bool {
+  match words {
+    ["share", ..] => parse_rule(words[1..].join(" ")) is not none
+    ["tolerance", percent] => amounts.parse_percent(percent) is not none
+    ["window", ..] => parse_window(words[1..]) is not none
+    else => false
+  }
 }
 
 table parse_rule(text: Str) -> Rule? {
