@@ -58,6 +58,11 @@ test "a line that would have no effect is refused" {
     == "3: the block already has this setting"
 }
 
+test "a line that's misplaced in an apartment is told what belongs there" {
+  expect refusal("meter M\n apartment A\n  window 5 days")
+    == "3: an apartment holds only readings, replacements, unread entries and its area"
+}
+
 test "a name can't be used twice" {
   expect refusal("meter M\n apartment Flat 1\n meter A\n  apartment flat  1")
     == "4: line 2 already has the name flat 1"
