@@ -63,6 +63,30 @@ test "a line that's misplaced in an apartment is told what belongs there" {
     == "3: an apartment holds only readings, replacements, unread entries and its area"
 }
 
+// A line of each kind, and what a message would call it.
+const samples = [
+  ("meter X", "meters"),
+  ("apartment X", "apartments"),
+  ("reading 2026-02-01 1", "readings"),
+  ("replaced 2026-02-01 old 1 new 0", "replacements"),
+  ("unread 2026-02-01 estimate 1", "unread entries"),
+  ("share owner", "share"),
+  ("tolerance 1%", "tolerance"),
+  ("window 1 day", "window"),
+  ("area 1", "area"),
+]
+
+test "the refusals list just the lines that are accepted" {
+  apartment = "meter M\n apartment A\n  reading 2026-01-01 0\n  "
+  keywords = samples.map(((line, _)) => "{line.cut(' ').0}")
+  expect refusal("{apartment}x")
+    == "4: expected {keywords[..keywords.size - 1].join(", ")} or area, but found `x`"
+
+  (line, called) = each(samples)
+  expect refusal("{apartment}share owner").contains(called)
+    == (refusal(apartment + line) == "accepted")
+}
+
 test "a name can't be used twice" {
   expect refusal("meter M\n apartment Flat 1\n meter A\n  apartment flat  1")
     == "4: line 2 already has the name flat 1"
