@@ -97,7 +97,7 @@ fn belongs_in(kind: Kind, content: syntax.Content) -> Bool {
 
 table misplaced_message(kind: Kind) -> Str {
   :meter     => "only an apartment has an area"
-  :apartment => "an apartment holds only readings, replacements and its area"
+  :apartment => "an apartment holds only readings, replacements, unread entries and its area"
 }
 
 fn set_once<T>(edit setting: T?, take value: T, line: Line) {
