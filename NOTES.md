@@ -1,16 +1,17 @@
 # Notes
 
 ## Open questions about the spec
-- **Who gives way when the apartments' rounded shares come to more than the invoice?** Two apartments
-  that each used half of the water would pay 50.01 each of 100.01, and the rest, for the owner, would
-  be -0.01. Rule 2 forbids that. So in just that case the owner pays 0.00, and as few apartments as it
-  takes are rounded down instead: those that rounding had raised the most, and the later in the outline
-  on a tie. Here they pay 50.01 and 50.00. Would you rather have the owner credited with the cent?
+- **Should a statement also say when a neighbor's estimate has moved a share or caused a cut?** The marks
+  are for an amount that itself rests on an estimate. Say A reads 30, a garden reads 20, and B is
+  estimated at 50, under `share by use`. If the main meter reads 100, A pays for 7.500 of the garden,
+  which depends on B's estimate. If it reads 70, A's own use is also cut to 21.000. Neither of A's
+  statements mentions an estimate, since each amount that they name was read.
 
 ## Rules that must always hold
 1. The apartments' shares and the owner's share add up exactly to the main meter's real use, which is
    never estimated or taken from other days.
-2. Nobody is billed a negative share, of the water or of the invoice.
+2. Nobody is billed a negative share, of the water or of the invoice. The owner is never credited a
+   cent: the apartments give way.
 3. A lower reading counts as a rollover only when it's marked as one, and a replacement neither adds
    water nor loses any. Both are judged against the last real entry, and never against an estimate.
 4. A meter that measured less than its children is flagged, and so is a suspicious loss.
@@ -52,6 +53,7 @@
   served used any water.
 - When remainders tie, the spare liter goes to whichever comes first in the outline.
 - A statement leaves out a common meter or a riser that had nothing to share.
+- Shares and cuts aren't settled in a later period, even if an estimate caused them.
 - A reading, an estimate or a total that's too large to hold, at about 9 × 10^15 cubic meters, is
   refused.
 - An invoice with a third decimal place is refused even if that's a zero, as in `1.000`. Like the

@@ -1,4 +1,6 @@
 # Reviews
+The owner has decided all the cases below. Cases 6, 7 and 12 were changed, as README.md describes, and a
+repeated option is now refused. The others keep their answers, and so does the invoice's last cent.
 
 ## 2027-01-07, at 972087b: no bug found
 Tried on the built program:
