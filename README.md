@@ -61,13 +61,8 @@ gives its own. The main meter's defaults are `share owner`, `tolerance 10%` and 
 that begins with `#` is a comment, and so is whatever follows a `#` that stands alone.
 
 A heading is refused if its name has a `#` that isn't directly followed by a digit from 0 to 9, or ends
-in words that would be a valid `share`, `tolerance` or `window` line. **Any other words on a heading are
-part of the name, and are printed.** So `Flat #4` and `Parking area 2` are names, and so is
-`Flat 1 behind on rent`.
-
-**Check a rollover's digits yourself.** They're checked only against the reading before, which has to
-fit in them. So `6 digits` typed for a dial of 5 adds 900,000 cubic meters, even if an earlier rollover
-said 5.
+in words that would be a valid `share`, `tolerance` or `window` line. So `Flat #4` and `Parking area 2`
+are names, and `Garden share owner` isn't.
 
 ### A meter that was read late, or not at all
 - For each end of the period, a meter uses its nearest entry within its window, and the earlier on a
@@ -81,12 +76,6 @@ said 5.
   use is the count at its end less the count at its start. So a low estimate is made up later, and a
   high one is worked off. That use stands as what the meter measured, in all that follows.
 - Lower readings and rollover marks are judged against the last real entry.
-- Leave an `unread` line in the outline once it's been billed, so that the next bill can settle it.
-
-**If you add a nearer entry after a bill has gone out, make that bill again.** Each run picks the
-nearest entry afresh. Say a bill to April 1 used a reading of March 29, and you then add one of April 2.
-The next period starts from April 2, so the water between the two is on neither statement's own use
-until the first bill is made again.
 
 ## The report
 ```
@@ -121,6 +110,8 @@ Statement for Flat 1, area 54
 - A meter's unexplained water is what it measured, less what its children used. That water, or a
   common meter's use, is shared among the apartments below the meter. If there are none, it's shared
   among those below the nearest meter above it that has some.
+- The owner pays for that water under `share owner`, and also if the building has no apartments, or if
+  the rule is `share by use` and none of the apartments that would share it used any water.
 - A meter that measured less than its children is flagged, and counts as what they used. Above,
   Riser B counts as 63.500 toward Main's children.
 - If the main meter itself measured less, the amounts are cut in proportion until they fit it:
@@ -148,9 +139,8 @@ gets a last column, `Cost`, and every statement gets a line after its total:
   Share of the invoice of 812.40                 203.79
 ```
 
-**Check that the period is the invoice's.** The program can't check that the dates are the invoice's,
-whether you give them or leave them out. If the main meter has an entry strictly between the period's
-two days, `--invoice` is refused unless you give both `--from` and `--to`.
+If the main meter has an entry strictly between the period's two days, `--invoice` is refused unless you
+give both `--from` and `--to`.
 
 - An apartment's share is the invoice times its `Total`, divided by the main meter's use, rounded to the
   nearest cent. Half a cent rounds up.
@@ -161,13 +151,46 @@ two days, `--invoice` is refused unless you give both `--from` and `--to`.
 
 [NOTES.md](NOTES.md) has the finer rules, and the choices that the spec left open.
 
+## Limits
+The program bills from the outline alone, and keeps no record of the bills that went out.
+
+**It can't catch every mistake in an outline.**
+- An outline that's cut short can still be valid. If its last block or the last digit of a reading is
+  lost, that water is billed as unexplained, so check that the file is whole.
+- A rollover's digits are checked only against the reading before, which has to fit in them. So
+  `6 digits` typed for a dial of 5 adds 900,000 cubic meters, even if an earlier rollover said 5.
+- Any words on a heading that aren't refused or in a comment are part of the name. So
+  `apartment Flat 1 behind on rent` prints that remark in the report.
+
+**An estimate or a reading from another day can move water to someone else's bill.**
+- A high estimate can bill an apartment for more than its dial shows. Water that a low one misses counts
+  as unexplained, so the neighbors may pay for it.
+- A neighbor's estimate can move an apartment's share by use, or cause a cut, with no mark on that
+  apartment's statement.
+- Shares and cuts aren't settled in a later period, and water that's cut from a high estimate is still
+  worked off. So an estimate or an early reading can leave a neighbor or the owner paying, though nothing
+  leaked.
+- An average can rest on a single day, so give `estimate NUMBER` for a meter with a short history.
+- An `unread` line counts even if no bill ended on it, so delete such a line. Leave one that a bill did
+  end on, so that the next bill can settle it.
+
+**An entry that's added late can change a bill that has gone out.**
+- Adding any entry before a billed `unread` can change that bill, so check the estimate and make the
+  bill again.
+- Each run picks the nearest entry afresh, so make a bill again if you add a nearer one. Say a bill to
+  April 1 used a reading of March 29, and you then add one of April 2. The next period starts from
+  April 2, so the water between the two is on neither statement's own use until the first bill is made
+  again.
+
+**It knows only the invoice's amount.**
+- It can't check that the period is the invoice's, whether you give the dates or leave them out.
+- The whole invoice is split by water, including any standing charge.
+
 ## What's proved, and what's tested
 The proofs begin once the outline has been read into a tree, and end before the figures are turned
 into text. They hold for every calculation that finishes.
 
-Below, what a meter *used* or *measured* includes its estimates, so it can differ from the water that
-really passed. A high estimate can bill an apartment for more than its dial shows. Water that a low one
-misses counts as unexplained, so the neighbors may pay for it. Settling the estimate doesn't undo that.
+Below, what a meter *used* or *measured* includes its estimates.
 
 **Proved of the meters:**
 - A reading that's lower than the last real one is accepted only if it's marked as a rollover.
