@@ -205,6 +205,65 @@ test "the owner pays a cent that's left over" {
     """
 }
 
+test "the last apartment gives way when rounding asks for a cent too many" {
+  outline = """
+    meter Main
+      reading 2026-01-01 0
+      reading 2026-04-01 90
+      apartment A
+        reading 2026-01-01 0
+        reading 2026-04-01 30
+      apartment B
+        reading 2026-01-01 0
+        reading 2026-04-01 30
+      apartment C
+        reading 2026-01-01 0
+        reading 2026-04-01 30
+    """
+  expect report.write(outline, invoice: 200) == """
+    Water from 2026-01-01 to 2026-04-01, in cubic meters
+
+    Meter  Measured  Children  Unexplained
+    Main     90.000    90.000        0.000
+    ├─ A     30.000
+    ├─ B     30.000
+    └─ C     30.000
+
+    Billed to  Own use  Common use  Unexplained   Total    Cost
+    A           30.000       0.000        0.000  30.000   66.67
+    B           30.000       0.000        0.000  30.000   66.67
+    C           30.000       0.000        0.000  30.000   66.66
+    The owner    0.000       0.000        0.000   0.000    0.00
+    In all      90.000       0.000        0.000  90.000  200.00
+
+    Statement for A
+      2026-01-01 read 0.000
+      2026-04-01 read 30.000
+      Own use                         30.000
+      Total                           30.000
+      Share of the invoice of 200.00   66.67
+
+    Statement for B
+      2026-01-01 read 0.000
+      2026-04-01 read 30.000
+      Own use                         30.000
+      Total                           30.000
+      Share of the invoice of 200.00   66.67
+
+    Statement for C
+      2026-01-01 read 0.000
+      2026-04-01 read 30.000
+      Own use                         30.000
+      Total                           30.000
+      Share of the invoice of 200.00   66.66
+
+    Statement for the owner
+      Total                           0.000
+      Share of the invoice of 200.00   0.00
+
+    """
+}
+
 test "the share follows what's billed after a cut, and comes before the note on it" {
   outline = """
     meter Main

@@ -83,6 +83,22 @@ test "a reading outside the window is refused" {
   }
 }
 
+test "the main meter's window isn't for its own readings" {
+  outline = """
+    meter Main
+      window 5 days
+      reading 2026-01-01 0
+      reading 2026-04-02 50
+      apartment A
+        reading 2026-01-01 0
+        reading 2026-04-01 40
+    """
+  expect report.write(outline, to: time.Date.of(2026, 4, 1)) fails Mistake {
+    line: 1,
+    message: "Main has no reading on 2026-04-01",
+  }
+}
+
 test "a high estimate is carried forward until it's worked off" {
   outline = """
     meter Main
@@ -158,6 +174,20 @@ test "a riser can't be unread" {
     """
   expect report.write(outline) fails Mistake {
     line: 7,
+    message: "the main meter, or a meter with children, can't be `unread`",
+  }
+}
+
+test "the main meter can't be unread, whatever comes before its heading" {
+  outline = """
+    # Nobody could get into the cellar.
+
+    meter Main
+      reading 2026-01-01 0
+      unread 2026-04-01 estimate 50
+    """
+  expect report.write(outline) fails Mistake {
+    line: 5,
     message: "the main meter, or a meter with children, can't be `unread`",
   }
 }
@@ -425,6 +455,94 @@ test "the mark for an estimate comes after the cut" {
 
     Statement for the owner
       Total  0.000
+
+    """
+}
+
+test "a neighbor's estimate moves a share and causes a cut, with no mark on my statement" {
+  outline = """
+    meter Main
+      share by use
+      reading 2026-01-01 0
+      reading 2026-04-01 70
+      apartment A
+        reading 2026-01-01 0
+        reading 2026-04-01 30
+      apartment B
+        reading 2026-01-01 0
+        unread 2026-04-01 estimate 50
+      meter Garden
+        reading 2026-01-01 0
+        reading 2026-04-01 20
+    """
+  expect report.write(outline) == """
+    Water from 2026-01-01 to 2026-04-01, in cubic meters
+
+    Meter      Measured  Children  Unexplained
+    Main         70.000   100.000        0.000  !! measured 30.000 less than its children, estimates below
+    ├─ A         30.000
+    ├─ B         50.000                         estimated
+    └─ Garden    20.000                         common use
+
+    Billed to  Own use  Common use  Unexplained   Total
+    A           21.000       5.250        0.000  26.250
+    B           35.000       8.750        0.000  43.750
+    The owner    0.000       0.000        0.000   0.000
+    In all      56.000      14.000        0.000  70.000
+
+    Statement for A
+      2026-01-01 read 0.000
+      2026-04-01 read 30.000
+      Own use: 30.000 cut to 21.000                              21.000
+      Common use at Garden: 20.000 cut to 14.000, shared by use   5.250
+      Total                                                      26.250
+      Amounts were cut because the main meter measured less than its children.
+
+    Statement for B
+      2026-01-01 read 0.000
+      2026-04-01 not read, use estimated at 50.000
+      Own use: 50.000 cut to 35.000                              35.000
+      Common use at Garden: 20.000 cut to 14.000, shared by use   8.750
+      Total                                                      43.750
+      Amounts were cut because the main meter measured less than its children.
+
+    Statement for the owner
+      Total  0.000
+
+    """
+}
+
+test "the owner pays for a loss that's shared by use if the only use is an estimate of 0" {
+  outline = """
+    meter Main
+      share by use
+      reading 2026-01-01 0
+      reading 2026-04-01 12
+      apartment A
+        reading 2026-01-01 0
+        unread 2026-04-01 estimate 0
+    """
+  expect report.write(outline) == """
+    Water from 2026-01-01 to 2026-04-01, in cubic meters
+
+    Meter  Measured  Children  Unexplained
+    Main     12.000     0.000       12.000  !! suspicious loss: 100%, tolerance 10%, estimates below
+    └─ A      0.000                         estimated
+
+    Billed to  Own use  Common use  Unexplained   Total
+    A            0.000       0.000        0.000   0.000
+    The owner    0.000       0.000       12.000  12.000
+    In all       0.000       0.000       12.000  12.000
+
+    Statement for A
+      2026-01-01 read 0.000
+      2026-04-01 not read, use estimated at 0.000
+      Own use                                      0.000
+      Total                                        0.000
+
+    Statement for the owner
+      Unexplained at Main: 12.000, estimates below, with no use in its apartments to share it by  12.000
+      Total                                                                                       12.000
 
     """
 }

@@ -95,6 +95,66 @@ test "--invoice is split for the period that's chosen" with scenarios {
   })
 }
 
+test "a file with tabs and CR LF is billed across the main meter's replacement" with scenarios {
+  outline = """
+    # The main meter was replaced in February.
+    meter Main
+      share by area
+      reading 2026-01-01 990
+      replaced 2026-02-10 old 30 rollover 3 digits new 0
+      reading 2026-04-01 60
+      apartment A
+        area 75
+        reading 2026-01-01 0
+        reading 2026-04-01 55
+      apartment B
+        area 25
+        reading 2026-01-01 0
+        reading 2026-04-01 37
+
+    """
+  expected = """
+    Water from 2026-01-01 to 2026-04-01, in cubic meters
+
+    Meter  Measured  Children  Unexplained
+    Main    100.000    92.000        8.000
+    ├─ A     55.000
+    └─ B     37.000
+
+    Billed to  Own use  Common use  Unexplained    Total    Cost
+    A           55.000       0.000        6.000   61.000  152.50
+    B           37.000       0.000        2.000   39.000   97.50
+    The owner    0.000       0.000        0.000    0.000    0.00
+    In all      92.000       0.000        8.000  100.000  250.00
+
+    Statement for A, area 75
+      2026-01-01 read 0.000
+      2026-04-01 read 55.000
+      Own use                                     55.000
+      Unexplained at Main: 8.000, shared by area   6.000
+      Total                                       61.000
+      Share of the invoice of 250.00              152.50
+
+    Statement for B, area 25
+      2026-01-01 read 0.000
+      2026-04-01 read 37.000
+      Own use                                     37.000
+      Unexplained at Main: 8.000, shared by area   2.000
+      Total                                       39.000
+      Share of the invoice of 250.00               97.50
+
+    Statement for the owner
+      Total                           0.000
+      Share of the invoice of 250.00   0.00
+
+    """
+  with_tool(() => {
+    write_file("house.txt", outline.replace("  ", "\t").replace("\n", "\r\n"))
+    expect run_command("house.txt --from 2026-01-01 --to 2026-04-01 --invoice 250.00")
+      == CommandResult { stdout: expected }
+  })
+}
+
 test "an invoice needs both dates if the main meter was read between them" with scenarios {
   dates = each("", " --from 2026-01-01", " --to 2026-03-01")
   with_tool(() => {

@@ -136,3 +136,32 @@ test "a first entry can't be unread" {
   expect refusal("meter M\n meter A\n  unread 2026-01-01 estimate 1")
     == "3: a meter's first entry can't be `unread`"
 }
+
+test "a setting in a name is reported ahead of an earlier name that's used twice" {
+  repeated = """
+    meter Main
+      reading 2026-01-01 0
+      reading 2026-04-01 90
+      apartment Flat 1
+        reading 2026-01-01 0
+        reading 2026-04-01 30
+      apartment flat 1
+        reading 2026-01-01 0
+        reading 2026-04-01 30
+
+    """
+  garden = "  meter Garden window 5 days\n    reading 2026-01-01 0\n    reading 2026-04-01 9\n"
+  expect refusal(repeated) == "7: line 4 already has the name flat 1"
+  expect refusal(repeated + garden).starts_with("10: the name ends in `window 5 days`")
+}
+
+test "a name that's left out is reported ahead of a misplaced line, and an invisible one after it" {
+  expect refusal("meter M\n area 5\n meter") == "3: the name is missing"
+  expect refusal("meter M\n meter \u{200e}\n area 5") == "3: only an apartment has an area"
+}
+
+test "an unread entry becomes a mistake at its meter's first child, and no sooner" {
+  start = "meter M\n meter A\n  reading 2026-01-01 0\n  unread 2026-02-01 estimate 1\n"
+  expect refusal("{start}  area 5\n  meter B") == "5: only an apartment has an area"
+  expect refusal("{start}  meter B\n   area 5").starts_with("4: the main meter, or a meter with")
+}
