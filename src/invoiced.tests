@@ -1,7 +1,7 @@
 // Whole reports with an invoice.
 import time
-import ./ledger { date_of }
 import ./mistake { Mistake }
+import ./model/one_meter { date_of }
 import ./report
 
 test "the summary and every statement show their share of the invoice" {

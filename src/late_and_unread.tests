@@ -1,7 +1,8 @@
 // Whole reports for buildings with a meter that was read late, or not at all.
 import time
-import ./ledger { Record, cubic, date_of }
 import ./mistake { Mistake }
+import ./model/one_meter { Liters, Record, WindowDays, cubic, date_of }
+import ./printed { unpadded }
 import ./report
 
 test "meters that were read on other days are billed, with their dates" {
@@ -566,8 +567,6 @@ test "one reading isn't enough to estimate from" {
 // These make ties common, and also readings that are just under, at or just over 60 days apart.
 const gaps = [1, 2, 4, 29, 30, 59, 60]
 
-type Liters = Int where 0 <= it <= 3000
-type Days = Int where 0 <= it <= 31
 type Shift = Int where -32 <= it <= 32
 type Finding = flowed(Liters) | guessed(Liters) | averaged
 data Visit { gap: u8, finding: Finding }
@@ -577,23 +576,23 @@ data Near { entry: u8, shift: Shift }
 
 test "one meter's entries, estimates and refusals match the model" (
   visits: List<Visit>,
-  window: Days,
+  window: WindowDays,
   ends: List<(Near, Near)>,
 ) {
-  var records: List<Record> = [real(0, 0)], day = 0, flowed = 0
+  var records: List<Record> = [one_meter.real(0, total: 0, reading: 0)], day = 0, flowed = 0
   for visit in visits {
     day += gaps[Int(visit.gap) % gaps.size]
     if visit.finding is :flowed(liters) {
       flowed += liters
-      records.push(real(day, flowed))
+      records.push(one_meter.real(day, total: flowed, reading: flowed))
       continue
     }
 
     given: Int? = if visit.finding is :guessed(liters) { liters } else { none }
-    if ledger.unread(records, day, given) is some(record) {
+    if one_meter.unread(records, day, given) is some(record) {
       records.push(record)
     } else {
-      expect report_on(records, 0, day, window, ledger.unread_line(day, given)) fails Mistake {
+      expect report_on(records, 0, day, window, one_meter.unread_line(day, given)) fails Mistake {
         line,
         ..,
       } and line == 6 + records.size
@@ -605,7 +604,7 @@ test "one meter's entries, estimates and refusals match the model" (
       [one, other].map(near => records[Int(near.entry) % records.size].day + near.shift).sorted()
     from = days[0]
     to = max(days[1], from + 1)
-    account = ledger.account(records, from, to, window) else {
+    account = one_meter.account(records, from, to, window) else {
       expect report_on(records, from, to, window) fails Mistake { line: 5, .. }
       continue
     }
@@ -614,16 +613,6 @@ test "one meter's entries, estimates and refusals match the model" (
     expect printed[4] == "└─ Flat {cubic(account.used)} {account.notes.join(", ")}".trim()
     expect printed.join("\n")
       .contains("Statement for Flat\n{account.lines.join("\n")}\nOwn use {cubic(account.used)}\n")
-  }
-}
-
-fn real(day: Int, total: Int) -> Record {
-  Record {
-    day,
-    is_real: true,
-    total,
-    written: "reading {date_of(day)} {cubic(total)}",
-    printed: "{date_of(day)} read {cubic(total)}",
   }
 }
 
@@ -644,7 +633,5 @@ fn report_on(
         {records.map(record => record.written).join("\n    ")}
         {last_line}
     """
-  report.write(outline, date_of(from), date_of(to))
-    .lines()
-    .map(line => line.words().list().join(" "))
+  unpadded(report.write(outline, date_of(from), date_of(to)))
 }

@@ -1,16 +1,15 @@
 // Compares the printed report with a plain model, which is written from README.md and calls none of
 // the program's code. The model is a flat list of meters, and counts in whole liters.
 import unicode
-import ./ledger { Account, Record, cubic }
+import ./model/one_meter { Account, Liters, Record, WindowDays, cubic }
+import ./printed { last_figure, rows }
 import ./sketch
 
 type Sharing = equally | use | area | owner
 type Change = Int where -30 <= it <= 3000
 type AreaHundredths = Int where 1 <= it <= 10_000
 type PercentHundredths = Int where 0 <= it <= 10_000
-type Liters = Int where 0 <= it <= 3000
 type DialDigits = Int where 1 <= it <= 15
-type WindowDays = Int where 0 <= it <= 31
 type DaysLate = Int where -13 <= it <= 13  // This keeps the visits in order.
 
 // A dial is placed by how many liters it's short of passing zero, so that rollovers are common.
@@ -78,7 +77,7 @@ fn Model.of(first: Plan, others: [Plan]) -> Model {
     window = model.window(at)
     records = plan.dial.records(flow, window, may_be_unread: at > 0 and model.is_leaf(at))
     edit meter = model.meters[at]
-    meter.account = ledger.account(records, 0, 28, window) else panic("both ends were visited")
+    meter.account = one_meter.account(records, 0, 28, window) else panic("both ends were visited")
     meter.measured = meter.account.used
     meter.records = records
   }
@@ -151,7 +150,7 @@ fn Dial.records(self, february: Int, window: Int, may_be_unread: Bool) -> List<R
 
   var shown = (turn - @short_by) % turn, total = 0
   first_day = if @january is none { @opening_day(window) } else { -31 }
-  var records: List<Record> = [record(first_day, total, shown, none, none)]
+  var records: List<Record> = [one_meter.real(first_day, total, shown)]
   for at, (day, flow, short_by) in @visits(february, window) {
     total += flow
     shown += flow
@@ -159,37 +158,19 @@ fn Dial.records(self, february: Int, window: Int, may_be_unread: Bool) -> List<R
     // If there's nothing to estimate from, the meter is read after all.
     if absences is some(planned) and planned[at] is some(absence) {
       given: Int? = if absence is :guessed(liters) { liters } else { none }
-      if ledger.unread(records, day, given) is some(unread) {
+      if one_meter.unread(records, day, given) is some(unread) {
         records.push(unread)
         continue
       }
     }
 
     new_dial = short_by.map(liters => (turn - liters) % turn)
-    records.push(
-      record(day, total, shown % turn, if shown >= turn { digits } else { none }, new_dial)
-    )
+    rollover: Int? = if shown >= turn { digits } else { none }
+    records.push(one_meter.real(day, total, shown % turn, rollover, new_dial))
     shown = new_dial else (shown % turn)
   }
 
   records
-}
-
-fn record(day: Int, total: Int, reading: Int, rollover: Int?, new_dial: Int?) -> Record {
-  date = ledger.date_of(day)
-  var dial = cubic(reading), printed = "{date} read {cubic(reading)}"
-  if rollover is some(digits) {
-    dial.add(" rollover {digits} digits")
-    printed.add(" after a {digits}-digit rollover")
-  }
-
-  var written = "reading {date} {dial}"
-  if new_dial is some(start) {
-    written = "replaced {date} old {dial} new {cubic(start)}"
-    printed.add(", replaced by a meter at {cubic(start)}")
-  }
-
-  Record { day, is_real: true, total, written, printed }
 }
 
 fn Model.outline(self) -> Text {
@@ -301,11 +282,6 @@ fn Model.summary(self) -> List<Text> {
 
   @flats().map(at => summary_row("m{at}", flats[at]))
     + [summary_row("The owner", owner), summary_row("In all", everyone)]
-}
-
-// The rows of one of the report's tables, without its heading or its padding.
-fn rows(section: Str) -> List<Text> {
-  section.lines()[1..].map(line => line.words().list().join(" "))
 }
 
 // The report on February, in sections. A date is given only if the main meter's readings go past
@@ -461,11 +437,6 @@ test "each statement has a line for each amount that's due, with its marks and t
     listed = if payer is some(at) { model.meters[at].account.lines.size } else { 0 }
     expect rows(page)[listed..] == model.statement(payer)
   }
-}
-
-fn last_figure(line: Str) -> Int {
-  figure = line.words().last() else panic("the line has words")
-  figure.replace(".", "").parse_digits(10) else panic("a share has no sign")
 }
 
 test "each statement's lines add up, and the statements add up to the main meter" (

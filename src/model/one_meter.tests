@@ -2,6 +2,9 @@
 // code. It counts in whole liters, and in days from 2026-02-01.
 import time
 
+pub type Liters = Int where 0 <= it <= 3000
+pub type WindowDays = Int where 0 <= it <= 31
+
 // An entry, as the outline has it and as a statement prints it.
 pub data Record { day: Int, is_real: Bool, total: Int, written: Text, printed: Text }
 
@@ -9,6 +12,30 @@ pub fn cubic(liters: Int) -> Text { "{liters / 1000}.{(liters % 1000).zero_pad(3
 
 pub fn date_of(day: Int) -> time.Date {
   time.Date.of(2026, 2, 1)?.plus_days(day) else panic("a date in range")
+}
+
+// A reading, or a replacement if there's a new dial.
+pub fn real(
+  day: Int,
+  total: Int,
+  reading: Int,
+  rollover: Int? = none,
+  new_dial: Int? = none,
+) -> Record {
+  date = date_of(day)
+  var dial = cubic(reading), printed = "{date} read {cubic(reading)}"
+  if rollover is some(digits) {
+    dial.add(" rollover {digits} digits")
+    printed.add(" after a {digits}-digit rollover")
+  }
+
+  var written = "reading {date} {dial}"
+  if new_dial is some(start) {
+    written = "replaced {date} old {dial} new {cubic(start)}"
+    printed.add(", replaced by a meter at {cubic(start)}")
+  }
+
+  Record { day, is_real: true, total, written, printed }
 }
 
 pub fn unread_line(day: Int, given: Int?) -> Text {
@@ -29,10 +56,10 @@ pub fn unread(earlier: [Record], day: Int, given: Int?) -> Record? {
 }
 
 fn average(records: [Record], days: Int) -> Int? {
-  real = records.filter(record => record.is_real)
-  if real.size < 2 { return none }
-  last = real[real.size - 1]
-  first = real.last_where(record => record.day + 60 <= last.day) else real[0]
+  readings = records.filter(record => record.is_real)
+  if readings.size < 2 { return none }
+  last = readings[readings.size - 1]
+  first = readings.last_where(record => record.day + 60 <= last.day) else readings[0]
   (last.total - first.total) * days / (last.day - first.day)
 }
 
