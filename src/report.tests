@@ -1,91 +1,10 @@
 // Compares the printed report with a plain model, which calls none of the program's code.
 import unicode
-import ./model/buildings { Building, FewPlans, Plan, Sharing, two_places }
-import ./model/one_meter { cubic }
+import ./model/bills
+import ./model/buildings { Building, FewPlans, Plan, two_places }
+import ./model/tree
 import ./printed { last_figure, rows }
 import ./sketch
-
-// Rounds each part down, and gives the liters that are left to the largest remainders.
-fn apportion(liters: Int, weights: [Int]) -> List<Int> {
-  whole = weights.sum()
-  var parts = weights.map(weight => liters * weight / whole)
-  order =
-    List.filled_by(weights.size, at => Int(at)).sorted_by(at => -(liters * weights[at] % whole))
-  for at in order[..liters - parts.sum()] { parts[at] += 1 }
-  parts
-}
-
-// How much of each meter's unaccounted water is billed.
-fn Building.billed(self) -> List<Int> {
-  var billed = List.filled(@meters.size, 0)
-  for leaves in [true, false] {
-    room = @meters[0].measured - billed.sum()
-    found = @positions().map(at => {
-      if @is_leaf(at) == leaves { max(@meters[at].measured - @below(at), 0) } else { 0 }
-    })
-
-    for at, part in if found.sum() > room { apportion(room, found) } else { copy found } {
-      billed[at] += part
-    }
-  }
-
-  billed
-}
-
-fn Building.sharing(self, source: Int) -> Sharing {
-  @path(source).filter_map(at => @meters[at].plan.sharing).first() else Sharing.owner
-}
-
-// The apartments that the meter at `source` serves.
-fn Building.served(self, source: Int) -> List<Int> {
-  flats = @flats()
-  top = @path(source).first_where(above => flats.any(flat => @path(flat).has(above))) else 0
-  flats.filter(flat => @path(flat).has(top))
-}
-
-// Each meter's weight in sharing the water of the one at `source`.
-fn Building.weights(self, source: Int) -> List<Int> {
-  if @meters[source].is_flat {
-    return @positions().map(at => if at == source { 1 } else { 0 })
-  }
-
-  served = @served(source)
-  @positions().map(at => {
-    if not served.has(at) { return 0 }
-    match @sharing(source) {
-      :equally => 1
-      :use => @meters[at].measured
-      :area => @meters[at].plan.area
-      :owner => 0
-    }
-  })
-}
-
-// Whether a meter's water is own use (0), common use (1) or unexplained (2).
-fn Building.column(self, source: Int) -> Int {
-  if @meters[source].is_flat { 0 } else if @is_leaf(source) { 1 } else { 2 }
-}
-
-fn summary_row(name: Str, liters: [Int]) -> Text {
-  "{name} {cubic(liters[0])} {cubic(liters[1])} {cubic(liters[2])} {cubic(liters.sum())}"
-}
-
-fn Building.summary(self) -> List<Text> {
-  var flats = List.filled(@meters.size, [0; 3]), owner = [0; 3], everyone = [0; 3]
-  for source, liters in @billed() {
-    column = @column(source)
-    everyone[column] += liters
-    weights = @weights(source)
-    if weights.sum() == 0 {
-      owner[column] += liters
-    } else {
-      for at, part in apportion(liters, weights) { flats[at][column] += part }
-    }
-  }
-
-  @flats().map(at => summary_row("m{at}", flats[at]))
-    + [summary_row("The owner", owner), summary_row("In all", everyone)]
-}
 
 // The report on February, in sections. A date is given only if the main meter's readings go past
 // it, or if there's an invoice and the main meter was read in the middle of the month.
@@ -97,62 +16,10 @@ fn Building.report(self, invoice: Money? = none) -> List<Text> {
   write(@outline(), from, to, invoice).split_text("\n\n").map(section => "{section}")
 }
 
-fn Building.is_estimated(self, at: Int) -> Bool { @meters[at].account.notes.has("estimated") }
-
-fn Building.has_estimates_below(self, at: Int) -> Bool {
-  @positions().any(other => @path(other)[1..].has(at) and @is_estimated(other))
-}
-
-// A meter's row in the tree, without its branches.
-fn Building.tree_row(self, at: Int) -> Text {
-  meter = @meters[at]
-  var row = "m{at} {cubic(meter.measured)}", notes = copy meter.account.notes
-  if not @is_leaf(at) {
-    row.add(" {cubic(@below(at))} {cubic(max(meter.measured - @below(at), 0))}")
-  } else if not meter.is_flat {
-    notes.insert(0, "common use")
-  }
-
-  if @flag(at) is some(flag) {
-    notes.insert(0, flag)
-    if @has_estimates_below(at) { notes.push("estimates below") }
-  }
-
-  if notes.is_empty() { row } else { "{row} {notes.join(", ")}" }
-}
-
-fn Building.flag(self, at: Int) -> Text? {
-  if @is_leaf(at) { return none }
-  measured = @meters[at].measured
-  loss = measured - @below(at)
-  if loss < 0 { return "!! measured {cubic(-loss)} less than its children" }
-
-  tolerance = @path(at).filter_map(above => @meters[above].plan.tolerance).first() else 1000
-  if loss * 10_000 <= tolerance * measured { return none }
-  lost = (loss * 10_000).ceil_div(measured)
-  "!! suspicious loss: {two_places(lost)}%, tolerance {two_places(tolerance)}%"
-}
-
-// The lines that join a meter to those above it.
-fn Building.branches(self, at: Int) -> Text {
-  var drawn = ""
-  for step in @path(at).reversed()[1..] {
-    is_last = not @meters[step + 1..].any(later => later.parent == @meters[step].parent)
-    drawn.add(match (step == at, is_last) {
-      (true, false) => "├─ "
-      (true, true) => "└─ "
-      (false, false) => "│  "
-      (false, true) => "   "
-    })
-  }
-
-  drawn
-}
-
 test "the tree draws each meter under its own parent" (first: Plan, others: List<Plan>) {
   building = Building.of(first, others)
   expect building.report()[1].lines()[1..].map(row => "{row[..row.find_or_end('m')]}")
-    == building.positions().map(at => building.branches(at))
+    == building.positions().map(at => tree.branches(building, at))
 }
 
 test "the printed shares and flags match the model" (first: Plan, others: List<Plan>) {
@@ -160,8 +27,8 @@ test "the printed shares and flags match the model" (first: Plan, others: List<P
   sections = building.report()
   expect sections[0] == "Water from 2026-02-01 to 2026-03-01, in cubic meters"
   expect rows(sections[1]).map(row => "{row[row.find_or_end('m')..]}")
-    == building.positions().map(at => building.tree_row(at))
-  expect rows(sections[2]) == building.summary()
+    == building.positions().map(at => tree.row(building, at))
+  expect rows(sections[2]) == bills.summary(building)
 }
 
 test "each statement shows its apartment's area, and the entries that its use rests on" (
@@ -180,55 +47,6 @@ test "each statement shows its apartment's area, and the entries that its use re
   }
 }
 
-// Why a meter's water is on a statement, where the owner's is the one with no `payer`.
-fn Building.reason(self, source: Int, payer: Int?) -> Text {
-  match @sharing(source) {
-    :owner => "left to the owner"
-    _ if @served(source).is_empty() => "with no apartment to share it"
-    _ if payer is none => "with no use in its apartments to share it by"
-    :equally => "shared equally"
-    :use => "shared by use"
-    :area => "shared by area"
-  }
-}
-
-// The rows of a statement that come after its entries and what they carry.
-fn Building.statement(self, payer: Int?) -> List<Text> {
-  billed = @billed()
-  var lines = List<Text>(), total = 0, is_cut = false
-  for source in @positions().sorted_by(at => @column(at)) {
-    found = max(@meters[source].measured - @below(source), 0)
-    if found == 0 and not @meters[source].is_flat { continue }
-    weights = @weights(source)
-    share = match payer {
-      none if weights.sum() == 0 => billed[source]
-      some(flat) if weights.sum() > 0 and @served(source).has(flat) =>
-        apportion(billed[source], weights)[flat]
-      else => continue
-    }
-
-    cut = if billed[source] < found { " cut to {cubic(billed[source])}" } else { "" }
-    estimated = if @is_estimated(source) { ", estimated" } else { "" }
-    below = if @has_estimates_below(source) { ", estimates below" } else { "" }
-    what = match @column(source) {
-      0 => if cut == "" { "Own use" } else { "Own use: {cubic(found)}{cut}" }
-      1 => "Common use at m{source}: {cubic(found)}{cut}{estimated}, {@reason(source, payer)}"
-      else => "Unexplained at m{source}: {cubic(found)}{cut}{below}, {@reason(source, payer)}"
-    }
-
-    lines.push("{what} {cubic(share)}")
-    total += share
-    if cut != "" { is_cut = true }
-  }
-
-  lines.push("Total {cubic(total)}")
-  if is_cut {
-    lines.push("Amounts were cut because the main meter measured less than its children.")
-  }
-
-  lines
-}
-
 test "each statement has a line for each amount that's due, with its marks and true reason" (
   first: Plan,
   others: List<Plan>,
@@ -238,7 +56,7 @@ test "each statement has a line for each amount that's due, with its marks and t
   for index, page in building.report()[3..] {
     payer = flats.get(index)
     listed = if payer is some(at) { building.meters[at].account.lines.size } else { 0 }
-    expect rows(page)[listed..] == building.statement(payer)
+    expect rows(page)[listed..] == bills.statement(building, payer)
   }
 }
 
@@ -260,27 +78,6 @@ test "each statement's lines add up, and the statements add up to the main meter
   expect billed == building.meters[0].measured
 }
 
-fn money(cents: Int) -> Text { "{cents / 100}.{(cents % 100).zero_pad(2)}" }
-
-// Each apartment's share of an invoice, and then the owner's.
-fn Building.costs(self, cents: Int) -> List<Int> {
-  whole = @meters[0].measured
-  if whole == 0 { return List.filled(@flats().size, 0) + [cents] }
-  exact = @summary()[..@flats().size].map(row => i128(cents) * last_figure(row))
-  var shares = exact.map(part => Int((2 * part + whole) / (2 * whole)))
-
-  // Until the owner's share isn't negative, the one that's furthest above its part loses a cent.
-  while shares.sum() > cents {
-    at = List
-        .filled_by(shares.size, at => Int(at))
-        .max_by(at => (i128(shares[at]) * whole - exact[at], at))
-      else panic("someone has a share")
-    shares[at] -= 1
-  }
-
-  shares + [cents - shares.sum()]
-}
-
 test "an invoice adds the model's costs to the report, and changes nothing else" (
   first: Plan,
   others: List<Plan>,
@@ -292,8 +89,8 @@ test "an invoice adds the model's costs to the report, and changes nothing else"
   // Odd cents often round up to more than the invoice.
   for amount in [invoice, 0.03, 100.01] {
     sections = building.report(amount)
-    whole = money(amount.units)
-    shares = building.costs(amount.units).map(cents => money(cents))
+    whole = bills.money(amount.units)
+    shares = bills.costs(building, amount.units).map(cents => bills.money(cents))
     expect sections.size == plain.size and sections[..2] == plain[..2]
     expect rows(sections[2]).size == shares.size + 1
     for at, cost in shares + [whole] {

@@ -113,7 +113,15 @@ pub fn Building.below(self, at: Int) -> Int {
     .sum(child => max(@meters[child].measured, @below(child)))
 }
 
+pub fn Building.unaccounted(self, at: Int) -> Int { max(@meters[at].measured - @below(at), 0) }
+
 pub fn Building.flats(self) -> List<Int> { @positions().filter(at => @meters[at].is_flat) }
+
+pub fn Building.is_estimated(self, at: Int) -> Bool { @meters[at].account.notes.has("estimated") }
+
+pub fn Building.has_estimates_below(self, at: Int) -> Bool {
+  @positions().any(other => @path(other)[1..].has(at) and @is_estimated(other))
+}
 
 // Each visit after the meter's first reading, with its day and the liters since the one before.
 fn Dial.visits(self, february: Int, window: Int) -> List<(Int, Int, Liters?)> {
