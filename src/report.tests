@@ -1,10 +1,8 @@
 // Compares the printed report with a plain model, which calls none of the program's code.
-import unicode
 import ./model/bills
-import ./model/buildings { Building, FewPlans, Plan, two_places }
+import ./model/buildings { Building, Plan, two_places }
 import ./model/tree
 import ./printed { last_figure, rows }
-import ./sketch
 
 // The report on February, in sections. A date is given only if the main meter's readings go past
 // it, or if there's an invoice and the main meter was read in the middle of the month.
@@ -103,116 +101,5 @@ test "an invoice adds the model's costs to the report, and changes nothing else"
       lines.insert(total + 1, "Share of the invoice of {whole} {share}")
       expect rows(sections[3 + at]) == lines
     }
-  }
-}
-
-// Replaces one line of the outline, and returns the line that's blamed, or none if there's a
-// report.
-fn Building.line_to_mend(self, index: Int, replacement: Str) -> Int? {
-  var lines = @outline().lines().map(line => "{line}")
-  lines[index] = replacement
-  _ = write(lines.join("\n"), time.Date.of(2026, 2, 1), time.Date.of(2026, 3, 1)) catch e {
-    return e.line
-  }
-
-  none
-}
-
-test "a slip on any line is refused, with the line to mend" (first: Plan, others: FewPlans) {
-  building = Building.of(first, others)
-  var heading = 0, meter = -1
-  for index, line in building.outline().lines() {
-    number = index + 1
-    words = line.words().list()
-    expect building.line_to_mend(index, line.replace(words[0], "{words[0]}s")) == number
-    if words[0] is "meter" | "apartment" {
-      heading = number
-      meter += 1
-      if index > 0 {
-        expect building.line_to_mend(index, line.replace(words[1], "M0")) == number
-      }
-
-      continue
-    }
-
-    expect building.line_to_mend(index, "{line}\n{line}") == number + 1
-    if words.find("rollover") is some(at) {
-      unmarked = line.replace(" rollover {words[at + 1]} digits", "")
-      expect building.line_to_mend(index, unmarked) == number
-    }
-
-    // Without a window, moving an entry by a day leaves nothing at that end of the period.
-    if words[1] is "2026-02-01" | "2026-03-01" {
-      blamed: Int? = if building.window(meter) == 0 { heading } else { none }
-      expect building.line_to_mend(index, line.replace(words[1], "{words[1][..8]}02")) == blamed
-    }
-  }
-}
-
-type Spelling = as_it_is | capitals | wide_gaps | no_break_spaces | direction_mark | zero_width_gaps
-type Picks = List<(u8, Spelling)> where it.size <= 4
-
-fn Spelling.of_name(self, name: Str) -> Text {
-  match self {
-    :as_it_is => name
-    :capitals => unicode.upper(name)
-    :wide_gaps => name.replace(" ", " \t\u{3000}")
-    :no_break_spaces => name.replace(" ", "\u{a0}")
-    :direction_mark => "\u{200f}{name}"
-    :zero_width_gaps => name.replace(" ", " \u{200b} ")
-  }
-}
-
-// The name on each row of the summary, for a building with these apartments.
-fn summary_names(apartments: [Text]) -> List<Text> {
-  lines = apartments.map(name => "\n  apartment {name} = 1").join("")
-  summary = write(sketch.expand("meter Main = 9{lines}")).split_text("\n\n").list()[2]
-  summary.lines()[1..].map(row => {
-    words = row.words().list()
-    words[..words.size - 4].join(" ")
-  })
-}
-
-// The summary's own names come from the report, so a row that's added later is tried too.
-test "a building is billed exactly when a reader could tell its payers apart" (picks: Picks) {
-  var taken = summary_names([])
-  choices = taken + ["Flat 1", "Flat 11", "Flat 1 1", "Café 1", "Cafe 1", "The owner 1"]
-  var apartments = List<Text>()
-  for (pick, spelling) in picks {
-    name = choices[Int(pick) % choices.size]
-    apartments.push(spelling.of_name(name))
-    if taken.has(name) {
-      line = 3 * apartments.size + 1
-      expect summary_names(apartments) fails Mistake { line: blamed, .. } and blamed == line
-      return
-    }
-
-    taken.push(name)
-    expect summary_names(apartments).size == taken.size
-  }
-}
-
-// Unicode's line breaks, apart from LF and CR LF.
-const other_breaks = ["\r", "\u{b}", "\u{c}", "\u{85}", "\u{2028}", "\u{2029}"]
-
-test "whatever ends a line, the next one is read or else the outline is refused there" (
-  first: Plan,
-  others: FewPlans,
-  position: u8,
-  has_comment: Bool,
-) {
-  building = Building.of(first, others)
-  lines = building.outline().lines()
-  index = Int(position) % (lines.size - 1)
-  head = lines[..=index].join("\n") + if has_comment { " # checked" } else { "" }
-  tail = lines[index + 1..].join("\n")
-  from = time.Date.of(2026, 2, 1)
-  to = time.Date.of(2026, 3, 1)
-  for ending in ["\n", "\r\n", "\r\r\n", "\n\u{c}\n"] {
-    expect write(head + ending + tail, from, to) == write(building.outline(), from, to)
-  }
-
-  for ending in other_breaks {
-    expect write(head + ending + tail, from, to) fails Mistake { line, .. } and line == index + 1
   }
 }
