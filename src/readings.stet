@@ -45,7 +45,7 @@ pub fn Refusal.message(self) -> Text {
 pub data Point {
   entry: Entry,
   total: Volume,   // what the dials show, plus any estimates since they were last read
-  count: Volume,   // the highest total so far, which is what has been billed
+  count: Volume,   // the highest total so far, whose rise over a period is the meter's use
   last_real: Int,  // the position of the last real entry at or before this one
 }
 
@@ -121,15 +121,7 @@ pub fn History.add(edit self, reading: Reading) {
   last = @points.last()
     else return @points.push(Point { entry: :real(reading), total: 0, count: 0, last_real: 0 })
   check_order(last, reading.date)
-  base = @points[last.last_real]
-  :real(previous) = base.entry else panic("last_real is the position of a real entry")
-  total = add_water(base.total, water_since(previous.resumes_at(), reading))
-  @points.push(Point {
-    entry: :real(reading),
-    total,
-    count: max(last.count, total),
-    last_real: @points.size,
-  })
+  @points.push(@next_point(last, :real(reading)))
 }
 
 pub fn History.add_unread(edit self, date: time.Date, given: Volume?) {
@@ -147,13 +139,22 @@ pub fn History.add_unread(edit self, date: time.Date, given: Volume?) {
   last = @points.last() else fail Refusal.unread_first
   check_order(last, date)
   estimate = given else @average_use_until(date)
-  total = add_water(last.total, estimate)
-  @points.push(Point {
-    entry: :unread(date, estimate),
-    total,
-    count: max(last.count, total),
-    last_real: last.last_real,
-  })
+  @points.push(@next_point(last, :unread(date, estimate)))
+}
+
+// A reading counts from the last real entry, so it replaces any estimates since then. An estimate
+// counts from the entry before.
+fn History.next_point(self, last: Point, entry: Entry) -> Point {
+  (total, last_real) = match entry {
+    :real(reading) => {
+      base = @points[last.last_real]
+      :real(previous) = base.entry else panic("last_real is the position of a real entry")
+      (add_water(base.total, water_since(previous.resumes_at(), reading)), Int(@points.size))
+    }
+    :unread(_, estimate) => (add_water(last.total, estimate), last.last_real)
+  }
+
+  Point { entry, total, count: max(last.count, total), last_real }
 }
 
 fn check_order(last: Point, date: time.Date) {
