@@ -2,6 +2,9 @@
 part of readings
 
 // No water is counted twice or lost where one period ends and the next begins.
+//
+// Nothing calls this function, which exists only for its claim. It isn't a `proof fn` because it
+// has to catch the failures of `usage`.
 pub fn uses_add_up(history: History, earlier: Period, later: Period, window: Window) -> Bool {
   require earlier.to == later.from
   claim succeeds and result
@@ -20,7 +23,7 @@ pub proof fn estimates_are_settled(history: History, at: Int) {
   claim history.points[at].count.units - history.points[0].count.units
     == liters_between(history.points, 0, at)
 
-  count_is_a_total(history, at)
+  count_was_reached(history, at)
   totals_add_up(history, 0, at)
 }
 
