@@ -73,8 +73,7 @@ spec fn Node.is_over_tolerance(self, liters: Int) -> Bool {
 
 // Whether this tree has the outline's meters, each in its place, with the use that its own readings
 // show, and with its own settings or else those of the meter above it.
-pub spec fn Node.is_measure_of(self, block: Block, period: Period, above: Policy?) -> Bool {
-  inherited = above else Policy {}
+pub spec fn Node.is_measure_of(self, block: Block, period: Period, inherited: Policy) -> Bool {
   @line == block.line
     and @kind == block.kind
     and @name == block.name
@@ -84,7 +83,7 @@ pub spec fn Node.is_measure_of(self, block: Block, period: Period, above: Policy
     and @policy.window == (block.window else inherited.window)
     and block.history.counts(
       period,
-      if above is none { 0 } else { @policy.window },
+      if block.is_main { 0 } else { @policy.window },
       @measured.units,
     )
     and (@basis.is_estimated or block.history.shows(@basis.days, @measured.units))
@@ -92,11 +91,10 @@ pub spec fn Node.is_measure_of(self, block: Block, period: Period, above: Policy
     and every at, child in @children { child.is_measure_of(block.children[at], period, @policy) }
 }
 
-// `above` is the parent's policy, which the main meter doesn't have.
-pub fn measure(block: Block, period: Period, above: Policy? = none) -> Node {
-  claim if succeeds { result.is_measure_of(block, period, above) }
+// A meter inherits its parent's policy, and the main meter the defaults.
+pub fn measure(block: Block, period: Period, inherited: Policy = Policy {}) -> Node {
+  claim if succeeds { result.is_measure_of(block, period, inherited) }
 
-  inherited = above else Policy {}
   policy = Policy {
     rule: block.rule else inherited.rule,
     tolerance: block.tolerance else inherited.tolerance,
@@ -104,7 +102,7 @@ pub fn measure(block: Block, period: Period, above: Policy? = none) -> Node {
   }
 
   // The main meter hands its window down, but needs both exact days itself.
-  window: Window = if above is none { 0 } else { policy.window }
+  window: Window = if block.is_main { 0 } else { policy.window }
   usage = block.history.usage(period, window) catch e {
     fail Mistake { line: block.line, message: not_read_message(block.name, window, e) }
   }

@@ -1,5 +1,6 @@
 // Builds the tree of meters from an outline's indented lines.
-import ./amounts { Area, Percent }
+import time
+import ./amounts { Area, Percent, Volume }
 import ./mistake { Mistake }
 import ./names
 import ./readings { History, Window }
@@ -10,27 +11,32 @@ pub type Block {
   pub readonly line: Int,
   pub readonly kind: Kind,
   pub readonly name: Text,
+  pub readonly is_main: Bool = false,
   pub readonly history: History,
   pub readonly rule: Rule? = none,
   pub readonly tolerance: Percent? = none,
   pub readonly window: Window? = none,
   pub readonly area: Area? = none,
   pub readonly children: List<Block> = [],
+  first_unread_line: Int? = none,
 }
   claim if @kind == :apartment { @children.is_empty() }
-  claim @children.is_empty() or @history.is_always_read()
+  claim every child in @children { not child.is_main }
+  claim if @is_main or not @children.is_empty() { @history.is_always_read() }
+  claim if @first_unread_line is none { @history.is_always_read() }
 
 // Returns the main meter's block.
 pub fn parse(text: Str) -> Block {
-  claim if succeeds { result.history.is_always_read() }
+  claim if succeeds { result.is_main and result.history.is_always_read() }
 
   lines = syntax.parse_lines(text)
   first = lines.first() else fail Mistake { line: 1, message: "the outline has no meters" }
   :heading(:meter, name) = first.content
     else fail mistake_at(first, "the outline has to begin with the main meter, as in `meter Main`")
 
+  var root = Block { line: first.number, kind: :meter, name, is_main: true, history: History() }
   var next = 1
-  root = parse_block(first, :meter, name, lines, edit next)
+  root.read_body(first, lines, edit next)
   if lines.get(next) is some(extra) {
     fail mistake_at(extra, "everything has to be indented under the one main meter")
   }
@@ -41,46 +47,46 @@ pub fn parse(text: Str) -> Block {
 
 fn mistake_at(line: Line, message: Str) -> Mistake { Mistake { line: line.number, message } }
 
-// Reads the lines that are indented under a heading, and leaves `next` just past them.
-fn parse_block(heading: Line, kind: Kind, name: Str, lines: [Line], edit next: Int) -> Block {
-  claim if succeeds and old next == 1 { result.history.is_always_read() }
+// Reads the lines that are indented under the block's heading, and leaves `next` just past them.
+fn Block.read_body(edit self, heading: Line, lines: [Line], edit next: Int) {
+  claim @is_main == old @is_main
 
-  var block = Block { line: heading.number, kind, name, history: History() }
   body_start = next
-  is_main = body_start == 1      // The main meter's heading is the first line.
-  var first_unread: Int? = none  // Its line is refused if a child turns up later.
   while lines.get(next) is some(line) and line.indent.size > heading.indent.size {
-    invariant if first_unread is none {
-      block.history.is_always_read()
-    } else {
-      not is_main and block.children.is_empty()
-    }
-
     if line.indent != lines[body_start].indent or not line.indent.starts_with(heading.indent) {
       fail mistake_at(line, "the indentation doesn't line up with the lines above")
     }
 
-    if not belongs_in(kind, line.content) { fail mistake_at(line, misplaced_message(kind)) }
+    if not belongs_in(@kind, line.content) { fail mistake_at(line, misplaced_message(@kind)) }
     next += 1
     match line.content {
-      :heading(child_kind, child_name) => {
-        if first_unread is some(number) { fail has_to_be_read(number) }
-        block.children.push(parse_block(line, child_kind, child_name, lines, edit next))
+      :heading(kind, name) => {
+        @check_may_have_children()
+        var child = Block { line: line.number, kind, name, history: History() }
+        child.read_body(line, lines, edit next)
+        @children.push(child)
       }
-      :reading(reading) => block.history.add(reading) catch e { fail mistake_at(line, e.message()) }
-      :unread(date, estimate) => {
-        if is_main or not block.children.is_empty() { fail has_to_be_read(line.number) }
-        block.history.add_unread(date, estimate) catch e { fail mistake_at(line, e.message()) }
-        first_unread = first_unread else line.number
-      }
-      :share(rule) => set_once(edit block.rule, rule, line)
-      :tolerance(percent) => set_once(edit block.tolerance, percent, line)
-      :window(days) => set_once(edit block.window, days, line)
-      :area(area) => set_once(edit block.area, area, line)
+      :reading(reading) => @history.add(reading) catch e { fail mistake_at(line, e.message()) }
+      :unread(date, estimate) => @add_unread(line, date, estimate)
+      :share(rule) => set_once(edit @rule, rule, line)
+      :tolerance(percent) => set_once(edit @tolerance, percent, line)
+      :window(days) => set_once(edit @window, days, line)
+      :area(area) => set_once(edit @area, area, line)
     }
   }
+}
 
-  block
+// Only an apartment or a common meter may be unread.
+fn Block.add_unread(edit self, line: Line, date: time.Date, estimate: Volume?) {
+  if @is_main or not @children.is_empty() { fail has_to_be_read(line.number) }
+  @first_unread_line = @first_unread_line else line.number
+  @history.add_unread(date, estimate) catch e { fail mistake_at(line, e.message()) }
+}
+
+// A meter passes for a common one until its first child turns up, so an unread entry may have been
+// accepted too soon.
+fn Block.check_may_have_children(self) {
+  if @first_unread_line is some(line) { fail has_to_be_read(line) }
 }
 
 fn has_to_be_read(line: Int) -> Mistake {
