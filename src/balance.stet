@@ -3,7 +3,8 @@ import ./amounts { Area, CubicMeters, Percent, Volume }
 import ./mistake { Mistake }
 import ./outline { Block }
 import ./readings { Basis, NotRead, Period, Window }
-import ./syntax { Kind, Rule }
+import ./settings { Rule }
+import ./syntax { Kind }
 
 // A meter that doesn't give one of these takes its parent's.
 pub data Policy { rule: Rule = :owner, tolerance: Percent = 10, window: Window = 0 }

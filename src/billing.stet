@@ -3,7 +3,7 @@ import ./amounts { CubicMeters, Volume }
 import ./balance { Node }
 import ./mistake { Mistake }
 import ./pools { Apartment, Pool }
-import ./syntax { Rule }
+import ./settings { Rule }
 
 pub data Charge { pool: Frozen<Pool>, share: Volume }
 pub data Statement { apartment: Apartment, charges: List<Charge> }

@@ -4,7 +4,8 @@ import ./amounts { Area, Percent, Volume }
 import ./mistake { Mistake }
 import ./names
 import ./readings { History, Window }
-import ./syntax { Kind, Line, Rule }
+import ./settings { Rule }
+import ./syntax { Kind, Line }
 
 // A meter or an apartment as it was written. A setting that it doesn't give is none.
 pub type Block {
@@ -68,9 +69,9 @@ fn Block.read_body(edit self, heading: Line, lines: [Line], edit next: Int) {
       }
       :reading(reading) => @history.add(reading) catch e { fail mistake_at(line, e.message()) }
       :unread(date, estimate) => @add_unread(line, date, estimate)
-      :share(rule) => set_once(edit @rule, rule, line)
-      :tolerance(percent) => set_once(edit @tolerance, percent, line)
-      :window(days) => set_once(edit @window, days, line)
+      :setting(:share(rule)) => set_once(edit @rule, rule, line)
+      :setting(:tolerance(percent)) => set_once(edit @tolerance, percent, line)
+      :setting(:window(days)) => set_once(edit @window, days, line)
       :area(area) => set_once(edit @area, area, line)
     }
   }
@@ -97,7 +98,7 @@ fn belongs_in(kind: Kind, content: syntax.Content) -> Bool {
   match content {
     :reading(_) | :unread(_, _) => true
     :area(_) => kind == :apartment
-    :heading(_, _) | :share(_) | :tolerance(_) | :window(_) => kind == :meter
+    :heading(_, _) | :setting(_) => kind == :meter
   }
 }
 

@@ -4,7 +4,7 @@ part proofs/pools
 import ./amounts { Area, CubicMeters, Volume }
 import ./balance { Node }
 import ./readings { Basis }
-import ./syntax { Rule }
+import ./settings { Rule }
 
 pub data Apartment { line: Int, name: Text, area: Area?, basis: Frozen<Basis>, used: Volume }
 

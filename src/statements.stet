@@ -6,7 +6,7 @@ import ./costs { Cost, Costs }
 import ./names
 import ./pools { Pool, Source }
 import ./readings { Basis, Entry, Reading }
-import ./syntax { Rule }
+import ./settings { Rule }
 
 pub fn summary(bill: Bill, split: Costs? = none) -> Text {
   var rows: List<List<Text>> = [["Billed to", "Own use", "Common use", "Unexplained", "Total"]]

@@ -1,27 +1,21 @@
 // What each line of an outline says. The outline module puts the lines together.
 import time
 import unicode
-import ./amounts { Area, Percent, Volume }
-import ./mistake { Mistake }
-import ./readings { Digits, Reading, Window }
+import ./amounts { Area, Volume }
+import ./mistake { BadLine, Mistake }
+import ./readings { Digits, Reading }
+import ./settings { MeterSetting }
 
 pub type Kind = meter | apartment
-
-// Who pays for the water that a meter's children don't account for.
-pub type Rule = equally | by_use | by_area | owner
 
 pub type Content =
   | heading(Kind, Text)
   | reading(Reading)
   | unread(time.Date, Volume?)
-  | share(Rule)
-  | tolerance(Percent)
-  | window(Window)
+  | setting(MeterSetting)
   | area(Area)
 
 pub data Line { number: Int, indent: Text, content: Content }
-
-data BadLine { message: Text }
 
 // Leaves out blank lines and comments.
 pub fn parse_lines(text: Str) -> List<Line> {
@@ -64,20 +58,13 @@ fn parse_content(words: [Str]) -> Content {
     "reading" => :reading(parse_reading(rest))
     "replaced" => :reading(parse_replacement(rest))
     "unread" => parse_unread(rest)
-    "share" => :share(parse_rule(rest.join(" ")) else fail BadLine {
-      message: "expected `share equally`, `share by use`, `share by area` or `share owner`",
-    })
-    "tolerance" => :tolerance(amounts.parse_percent(rest.join(" "))
-      else fail BadLine { message: "expected a tolerance from 0% to 100%, as in `tolerance 7.5%`" })
-    "window" => :window(parse_window(rest)
-      else fail BadLine { message: "expected a window from 0 to 31 days, as in `window 5 days`" })
     "area" => :area(amounts.parse_area(rest.join(" ")) else fail BadLine {
       message: "expected an area above 0 with at most two decimal places, as in `area 54.5`",
     })
-    else => fail BadLine {
+    else => :setting(settings.parse(words) else fail BadLine {
       message: "expected meter, apartment, reading, replaced, unread, share, tolerance, window "
         + "or area, but found `{words[0]}`",
-    }
+    })
   }
 }
 
@@ -112,34 +99,12 @@ fn has_stray_hash(name: Str) -> Bool {
 // A no-break space separates words here too, since the name reads the same with one.
 fn setting_at_end(name: Str) -> Text? {
   words = unicode.words(name)
-  for size in [2, 3] {
+  for size in settings.word_counts {
     ending = words.last_items(size)
-    if is_meter_setting(ending) { return ending.join(" ") }
+    if settings.is_valid(ending) { return ending.join(" ") }
   }
 
   none
-}
-
-fn is_meter_setting(words: [Str]) -> Bool {
-  match words {
-    ["share", ..] => parse_rule(words[1..].join(" ")) is not none
-    ["tolerance", percent] => amounts.parse_percent(percent) is not none
-    ["window", ..] => parse_window(words[1..]) is not none
-    else => false
-  }
-}
-
-table parse_rule(text: Str) -> Rule? {
-  "equally" => :equally
-  "by use"  => :by_use
-  "by area" => :by_area
-  "owner"   => :owner
-  else      => none
-}
-
-fn parse_window(words: [Str]) -> Window? {
-  [number, "day" | "days"] = words else return none
-  Window.of(try number.parse_digits(10))
 }
 
 fn parse_reading(words: [Str]) -> Reading {

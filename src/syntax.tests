@@ -25,14 +25,15 @@ test "unread entries" {
 }
 
 test "settings" {
-  expect content("share equally") == :share(:equally)
-  expect content("share by  use") == :share(:by_use)
-  expect content("share by area") == :share(:by_area)
-  expect content("share owner") == :share(:owner)
-  expect content("tolerance 7.5%") == :tolerance(7.5)
-  expect content("window 0 days") == :window(0) and content("window 31 days") == :window(31)
-  expect content("window 1 {each("day", "days")}") == :window(1)
-  expect content("window 5 day") == :window(5)
+  expect content("share equally") == :setting(:share(:equally))
+  expect content("share by  use") == :setting(:share(:by_use))
+  expect content("share by area") == :setting(:share(:by_area))
+  expect content("share owner") == :setting(:share(:owner))
+  expect content("tolerance 7.5%") == :setting(:tolerance(7.5))
+  expect content("window 0 days") == :setting(:window(0))
+    and content("window 31 days") == :setting(:window(31))
+  expect content("window 1 {each("day", "days")}") == :setting(:window(1))
+  expect content("window 5 day") == :setting(:window(5))
   expect content("area 54.5") == :area(54.5)
 }
 
@@ -157,7 +158,7 @@ type Picks = List<(u8, u8)> where 1 <= it.size <= 4
 
 fn sets_something(line: Str) -> Bool {
   lines = parse_lines(line) catch _ { return false }
-  lines.any(parsed => parsed.content is :share(_) | :tolerance(_) | :window(_))
+  lines.any(parsed => parsed.content is :setting(_))
 }
 
 // This asks the parser what a setting is, by giving it each ending as a line of its own.
