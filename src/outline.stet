@@ -112,24 +112,12 @@ fn set_once<T>(edit setting: T?, take value: T, line: Line) {
   setting = value
 }
 
-// The report refers to meters and payers by name alone, so no two may read the same.
 fn check_names(lines: [Line]) {
-  reserved = [names.key(names.owner), names.key(names.everyone)]
-  var first_lines = Map<Text, Int>()
+  var register = names.Register()
   for line in lines {
     :heading(kind, name) = line.content else continue
-    key = names.key(name)
-    if key.is_empty() { fail mistake_at(line, "the name is missing") }
-    if kind == :apartment and reserved.has(key) {
-      fail mistake_at(
-        line,
-        "the report uses the name {name} for itself; give the apartment another",
-      )
-    }
-
-    first = first_lines.get_or_insert(key, line.number)
-    if first != line.number {
-      fail mistake_at(line, "line {first} already has the name {name}")
+    register.add(name, line.number, is_apartment: kind == :apartment) catch e {
+      fail mistake_at(line, e.message)
     }
   }
 }

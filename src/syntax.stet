@@ -3,6 +3,7 @@ import time
 import unicode
 import ./amounts { Area, Volume }
 import ./mistake { BadLine, Mistake }
+import ./names
 import ./readings { Digits, Reading }
 import ./settings { MeterSetting }
 
@@ -53,8 +54,8 @@ fn words_before_comment(line: Str) -> List<Str> {
 fn parse_content(words: [Str]) -> Content {
   rest = words[1..]
   match words[0] {
-    "meter" => :heading(:meter, parse_name(rest))
-    "apartment" => :heading(:apartment, parse_name(rest))
+    "meter" => :heading(:meter, names.parse(rest))
+    "apartment" => :heading(:apartment, names.parse(rest))
     "reading" => :reading(parse_reading(rest))
     "replaced" => :reading(parse_replacement(rest))
     "unread" => parse_unread(rest)
@@ -66,45 +67,6 @@ fn parse_content(words: [Str]) -> Content {
         + "or area, but found `{words[0]}`",
     })
   }
-}
-
-fn parse_name(words: [Str]) -> Text {
-  if words.is_empty() { fail BadLine { message: "the name is missing" } }
-  name = words.join(" ")
-  if has_stray_hash(name) {
-    fail BadLine {
-      message: "a # in a name needs a digit right after it, as in `Flat #4`; remove it, "
-        + "or begin a comment by putting an ordinary space on each side of it",
-    }
-  }
-
-  if setting_at_end(name) is some(setting) {
-    fail BadLine {
-      message: "the name ends in `{setting}`, which sets nothing here; "
-        + "put that on a line of its own under a meter, or change the name",
-    }
-  }
-
-  name
-}
-
-fn has_stray_hash(name: Str) -> Bool {
-  for at, byte in name.bytes {
-    if byte == '#' and name.get(at + 1) is not some('0'..='9') { return true }
-  }
-
-  false
-}
-
-// A no-break space separates words here too, since the name reads the same with one.
-fn setting_at_end(name: Str) -> Text? {
-  words = unicode.words(name)
-  for size in settings.word_counts {
-    ending = words.last_items(size)
-    if settings.is_valid(ending) { return ending.join(" ") }
-  }
-
-  none
 }
 
 fn parse_reading(words: [Str]) -> Reading {
