@@ -71,9 +71,9 @@ fn parse_content(words: [Str]) -> Content {
 
 fn parse_reading(words: [Str]) -> Reading {
   match words {
-    [date, dial] => parse_entry(date, dial)
+    [date, dial] => parse_date_and_dial(date, dial)
     [date, dial, "rollover", digits, "digits"] => Reading {
-      ..parse_entry(date, dial),
+      ..parse_date_and_dial(date, dial),
       rollover: parse_digits(digits),
     }
     else => fail BadLine {
@@ -85,13 +85,13 @@ fn parse_reading(words: [Str]) -> Reading {
 fn parse_replacement(words: [Str]) -> Reading {
   match words {
     [date, "old", dial, "new", start] => Reading {
-      ..parse_entry(date, dial),
-      new_meter: parse_dial(start),
+      ..parse_date_and_dial(date, dial),
+      new_meter: parse_cubic_meters(start),
     }
     [date, "old", dial, "rollover", digits, "digits", "new", start] => Reading {
-      ..parse_entry(date, dial),
+      ..parse_date_and_dial(date, dial),
       rollover: parse_digits(digits),
-      new_meter: parse_dial(start),
+      new_meter: parse_cubic_meters(start),
     }
     else => fail BadLine {
       message: "expected `replaced DATE old NUMBER new NUMBER`, "
@@ -103,13 +103,13 @@ fn parse_replacement(words: [Str]) -> Reading {
 fn parse_unread(words: [Str]) -> Content {
   match words {
     [date] => :unread(parse_date(date), none)
-    [date, "estimate", water] => :unread(parse_date(date), parse_dial(water))
+    [date, "estimate", water] => :unread(parse_date(date), parse_cubic_meters(water))
     else => fail BadLine { message: "expected `unread DATE` or `unread DATE estimate NUMBER`" }
   }
 }
 
-fn parse_entry(date: Str, dial: Str) -> Reading {
-  Reading { date: parse_date(date), dial: parse_dial(dial) }
+fn parse_date_and_dial(date: Str, dial: Str) -> Reading {
+  Reading { date: parse_date(date), dial: parse_cubic_meters(dial) }
 }
 
 fn parse_date(word: Str) -> time.Date {
@@ -117,7 +117,7 @@ fn parse_date(word: Str) -> time.Date {
     else fail BadLine { message: "expected a date such as 2026-03-31, but found `{word}`" }
 }
 
-fn parse_dial(word: Str) -> Volume {
+fn parse_cubic_meters(word: Str) -> Volume {
   amounts.parse_volume(word) else fail BadLine {
     message: "expected cubic meters with at most three decimal places, but found `{word}`",
   }
