@@ -169,7 +169,7 @@ pub fn bill(root: Node) -> Bill {
     served = division.apartments[pool.served.start..pool.served.end]
     check_areas(pool, served)
     if pool.source != :own_use and pool.found == 0 { continue }
-    if split(pool, served) is some(shares) {
+    if share_water(pool, served) is some(shares) {
       add_charges(edit statements, Frozen.of(pool), shares)
     } else {
       owner.push(Charge { pool: Frozen.of(pool), share: pool.billed })
@@ -235,7 +235,7 @@ fn check_areas(pool: Pool, served: [Apartment]) {
 }
 
 // Returns none if the rule gives no apartment any weight, which leaves the water to the owner.
-fn split(pool: Pool, served: [Apartment]) -> List<CubicMeters>? {
+fn share_water(pool: Pool, served: [Apartment]) -> List<CubicMeters>? {
   claim if result is some(shares) {
     shares.size == served.size
       and shares.sum(share => share.units) == pool.billed.units

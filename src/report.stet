@@ -69,18 +69,18 @@ pub fn write(
   root = balance.measure(block, period)
   proof readings.counts_real_use(block.history, period, root.measured.units)
   bill = billing.bill(root)
-  split = invoice.map(amount => costs.split(amount, bill))
+  all_costs = invoice.map(amount => costs.split(amount, bill))
   var sections: List<Text> = [
     "Water from {period.from} to {period.to}, in cubic meters\n",
     annotated_tree.draw(root),
-    statements.summary(bill, split),
+    statements.summary(bill, all_costs),
   ]
 
   for at, statement in bill.statements {
-    sections.push(statements.for_apartment(statement, split?.of_apartment(at)))
+    sections.push(statements.for_apartment(statement, all_costs?.of_apartment(at)))
   }
 
-  sections.push(statements.for_owner(bill.owner, split?.of_owner()))
+  sections.push(statements.for_owner(bill.owner, all_costs?.of_owner()))
   sections.join("\n")
 }
 

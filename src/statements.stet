@@ -8,19 +8,19 @@ import ./pools { Pool, Source }
 import ./readings { Basis, Entry, Reading }
 import ./settings { Rule }
 
-pub fn summary(bill: Bill, split: Costs? = none) -> Text {
+pub fn summary(bill: Bill, all_costs: Costs? = none) -> Text {
   var rows: List<List<Text>> = [["Billed to", "Own use", "Common use", "Unexplained", "Total"]]
-  if split is not none { rows[0].push("Cost") }
+  if all_costs is not none { rows[0].push("Cost") }
   var everyone = Totals {}
   for at, statement in bill.statements {
-    cost = split.map(all => all.apartments[at])
+    cost = all_costs?.of_apartment(at).share
     rows.push(Totals.of(statement.charges).row(statement.apartment.name, cost))
     everyone.add(statement.charges)
   }
 
   everyone.add(bill.owner)
-  rows.push(Totals.of(bill.owner).row(names.owner, split?.owner))
-  rows.push(everyone.row(names.everyone, split?.invoice))
+  rows.push(Totals.of(bill.owner).row(names.owner, all_costs?.of_owner().share))
+  rows.push(everyone.row(names.everyone, all_costs?.invoice))
   unicode.format_table(rows, [:left, :right, :right, :right, :right, :right])
 }
 
