@@ -18,11 +18,35 @@ pub type Bill {
 // Every apartment's shares and the owner's.
 pub spec fn Bill.liters(self) -> Int { statement_liters(@statements) + charge_liters(@owner) }
 
-// The water that the apartment is billed for.
-pub fn Statement.total(self) -> Volume {
+// What some charges add up to. A report's totals and the invoice's shares both come from this.
+pub data Totals { own_use: Volume = 0, common_use: Volume = 0, unexplained: Volume = 0 }
+
+spec fn Totals.liters(self) -> Int { @own_use.units + @common_use.units + @unexplained.units }
+
+pub fn Totals.of(charges: [Charge]) -> Totals {
+  claim result.liters() == charge_liters(charges)
+
+  var totals = Totals {}
+  totals.add(charges)
+  totals
+}
+
+pub fn Totals.add(edit self, charges: [Charge]) {
+  claim @liters() == (old self).liters() + charge_liters(charges)
+
+  for charge in charges {
+    match charge.pool.source {
+      :own_use => @own_use += charge.share
+      :common_use => @common_use += charge.share
+      :unexplained => @unexplained += charge.share
+    }
+  }
+}
+
+pub fn Totals.all(self) -> Volume {
   claim result.units == @liters()
 
-  @charges.sum(charge => CubicMeters(charge.share))
+  @own_use + @common_use + @unexplained
 }
 
 pub spec fn Statement.liters(self) -> Int { charge_liters(@charges) }

@@ -1,6 +1,6 @@
 // Splits the utility's invoice in proportion to the water on each statement.
 import ./amounts { Hundredths, Money, Volume }
-import ./billing { Bill }
+import ./billing { Bill, Totals }
 
 pub type Costs {
   pub readonly invoice: Money,
@@ -50,7 +50,9 @@ pub fn split(invoice: Money, bill: Bill) -> Costs {
     Cost { invoice, share }.is_fair(bill.statements[at].liters(), all_liters)
   }
 
-  parts = bill.statements.map(statement => Part.of(invoice, statement.total(), bill.main_use))
+  parts = bill.statements.map(
+    statement => Part.of(invoice, Totals.of(statement.charges).all(), bill.main_use)
+  )
   var apartments: List<Money> = parts.map(part => part.rounded_down)
   var owner: Money = invoice - apartments.sum(share => Hundredths(share))
   order = List.filled_by(parts.size, at => Int(at)).sorted_by(at => -parts[at].remainder)

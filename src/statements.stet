@@ -1,7 +1,7 @@
 // Writes a bill as a summary, and as a statement for each apartment and for the owner.
 import unicode
-import ./amounts { CubicMeters, Money }
-import ./billing { Bill, Charge }
+import ./amounts { Money }
+import ./billing { Bill, Charge, Totals }
 import ./costs { Cost, Costs }
 import ./names
 import ./pools { Pool, Source }
@@ -14,42 +14,24 @@ pub fn summary(bill: Bill, all_costs: Costs? = none) -> Text {
   var everyone = Totals {}
   for at, statement in bill.statements {
     cost = all_costs?.of_apartment(at).share
-    rows.push(Totals.of(statement.charges).row(statement.apartment.name, cost))
+    rows.push(summary_row(statement.apartment.name, Totals.of(statement.charges), cost))
     everyone.add(statement.charges)
   }
 
   everyone.add(bill.owner)
-  rows.push(Totals.of(bill.owner).row(names.owner, all_costs?.of_owner().share))
-  rows.push(everyone.row(names.everyone, all_costs?.invoice))
+  rows.push(summary_row(names.owner, Totals.of(bill.owner), all_costs?.of_owner().share))
+  rows.push(summary_row(names.everyone, everyone, all_costs?.invoice))
   unicode.format_table(rows, [:left, :right, :right, :right, :right, :right])
 }
 
-type Totals { own_use: CubicMeters = 0, common_use: CubicMeters = 0, unexplained: CubicMeters = 0 }
-
-spec fn Totals.liters(self) -> Int { @own_use.units + @common_use.units + @unexplained.units }
-
-fn Totals.of(charges: [Charge]) -> Totals {
-  var totals = Totals {}
-  totals.add(charges)
-  totals
-}
-
-fn Totals.add(edit self, charges: [Charge]) {
-  claim @liters() == (old self).liters() + charges.sum(charge => charge.share.units)
-
-  for charge in charges {
-    match charge.pool.source {
-      :own_use => @own_use += charge.share
-      :common_use => @common_use += charge.share
-      :unexplained => @unexplained += charge.share
-    }
-  }
-}
-
-fn Totals.all(self) -> CubicMeters { @own_use + @common_use + @unexplained }
-
-fn Totals.row(self, name: Str, cost: Money?) -> List<Text> {
-  var cells: List<Text> = [name, "{@own_use}", "{@common_use}", "{@unexplained}", "{@all()}"]
+fn summary_row(name: Str, water: Totals, cost: Money?) -> List<Text> {
+  var cells: List<Text> = [
+    name,
+    "{water.own_use}",
+    "{water.common_use}",
+    "{water.unexplained}",
+    "{water.all()}",
+  ]
   if cost is some(amount) { cells.push("{amount}") }
   cells
 }
