@@ -175,13 +175,6 @@ test "an invoice that isn't a plain amount is a wrong option" with scenarios {
   })
 }
 
-test "a second invoice doesn't take the place of the first" with scenarios {
-  with_tool(() => {
-    wrong = run_command("in --to 2026-02-01 --invoice 100 --invoice 200")
-    expect wrong.exit_code == 2 and wrong.stdout == "" and wrong.stderr.contains("--invoice")
-  })
-}
-
 test "an option that's given twice is a wrong option" with scenarios {
   (name, first, other) = each(
     ("--invoice", "100", "200"),

@@ -51,16 +51,9 @@ test "indentation that could mean two things is refused" {
 
 test "a line that would have no effect is refused" {
   expect refusal("meter M\n area 5") == "2: only an apartment has an area"
-  line = each("meter X", "apartment 2", "share owner", "tolerance 1%", "window 1 day")
-  expect refusal("meter M\n apartment 1\n  {line}").starts_with("3: an apartment holds only")
   expect refusal("meter M\n share owner\n share equally") == "3: the block already has this setting"
   expect refusal("meter M\n window 0 days\n window 1 day")
     == "3: the block already has this setting"
-}
-
-test "a line that's misplaced in an apartment is told what belongs there" {
-  expect refusal("meter M\n apartment A\n  window 5 days")
-    == "3: an apartment holds only readings, replacements, unread entries and its area"
 }
 
 // A line of each kind, and what a message would call it.
@@ -76,15 +69,19 @@ const samples = [
   ("area 1", "area"),
 ]
 
-test "the refusals list just the lines that are accepted" {
-  apartment = "meter M\n apartment A\n  reading 2026-01-01 0\n  "
-  keywords = samples.map(((line, _)) => "{line.cut(' ').0}")
-  expect refusal("{apartment}x")
-    == "4: expected {keywords[..keywords.size - 1].join(", ")} or area, but found `x`"
+const in_apartment = "meter M\n apartment A\n  reading 2026-01-01 0\n  "
 
+test "an unknown keyword is told all the known ones" {
+  keywords = samples.map(((line, _)) => "{line.cut(' ').0}")
+  expect refusal("{in_apartment}x")
+    == "4: expected {keywords[..keywords.size - 1].join(", ")} or area, but found `x`"
+}
+
+test "an apartment accepts just the lines that its refusal lists" {
+  message = "an apartment holds only readings, replacements, unread entries and its area"
   (line, called) = each(samples)
-  expect refusal("{apartment}share owner").contains(called)
-    == (refusal(apartment + line) == "accepted")
+  expect refusal(in_apartment + line)
+    == if message.contains(called) { "accepted" } else { "4: {message}" }
 }
 
 test "a name can't be used twice" {

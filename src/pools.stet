@@ -133,18 +133,9 @@ pub fn divide(root: Node) -> Division {
   claim billed_liters(result.pools) == root.measured.units
   claim every pool in result.pools { pool.billed <= pool.found }
 
-  // Nothing is cut unless the main meter measured less than its children.
-  claim if root.measured >= root.below {
-    every pool in result.pools { pool.billed == pool.found }
-  }
-
-  // Own and common use are cut only once no unexplained water is left to cut.
+  // Nothing is cut unless the main meter measured less than its children. Own and common use are
+  // cut only once no unexplained water is left to cut.
   claim every pool in result.pools { pool.is_cut_in_turn(root) }
-  claim if result.pools.any(pool => pool.source != :unexplained and pool.billed < pool.found) {
-    every pool in result.pools {
-      if pool.source == :unexplained { pool.billed == 0 }
-    }
-  }
 
   // Each apartment's use is in the pools just once, and in full if the main meter covers the
   // leaves.
