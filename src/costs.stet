@@ -98,6 +98,8 @@ proof fn short_of_total(shares: [Money], limits: [Int]) {
 data Part { rounded_down: Money, nearest: Money, remainder: Int }
 
 fn Part.of(invoice: Money, water: Volume, main_use: Volume) -> Part {
+  claim result.nearest.units == nearest_cents(invoice, water.units, main_use.units)
+
   if main_use == 0 { return Part { rounded_down: 0, nearest: 0, remainder: 0 } }
   Part {
     rounded_down: Hundredths(invoice).mul_div(water.units, main_use.units, :floor)
