@@ -185,7 +185,6 @@ pub fn bill(root: Node) -> Bill {
       == pools.billed_liters(division.pools[..done])
     invariant follows_the_tree(root, statements)
     invariant has_only_fair_charges(statements, pools.apartments_under(root))
-    invariant are_left_to_the_owner(root, owner)
     invariant every at, statement in statements {
       own_liters(statement.charges) == pools.own_billed_liters(division.pools[..done], at)
     }

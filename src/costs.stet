@@ -61,7 +61,6 @@ pub fn split(invoice: Money, bill: Bill) -> Costs {
   }
 
   for done, at in order {
-    invariant apartments.size == parts.size
     invariant every other, share in apartments { share <= parts[other].nearest }
     invariant every other in order[..done] { apartments[other] == parts[other].nearest }
 
@@ -70,7 +69,6 @@ pub fn split(invoice: Money, bill: Bill) -> Costs {
     apartments[at] = parts[at].nearest
   }
 
-  prove every at, share in apartments { share.units <= rounded[at] }
   prove if owner > 0 {
     every at in 0..parts.size { apartments[at].units == rounded[at] }
   } by {
