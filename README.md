@@ -1,16 +1,87 @@
 # Building Meter Tree
 
-Reads an indented outline of a building's water meters. It prints the tree with its suspicious losses
-marked, a summary, and a statement for each apartment and for the owner.
+This command helps a property manager to bill a building's water. You write the meters and their readings
+as an indented outline. It works out what each apartment used, shares out the water that no apartment's
+meter accounts for, and points to the meters where water may be leaking. It can also split the utility's
+invoice.
 
-    stet build -o tmp/meter-tree
-    tmp/meter-tree examples/elm-street.txt
-    tmp/meter-tree --from 2026-01-01 --to 2026-04-01 < examples/elm-street.txt
-    tmp/meter-tree --invoice 812.40 examples/elm-street.txt
+## An example
+This outline, which is in [examples/two-flats.txt](examples/two-flats.txt), has a main meter with two
+apartments under it. The readings are in cubic meters.
 
-The period runs from the main meter's first reading to its last, unless `--from` or `--to` says
-otherwise. The main meter needs a reading or a replacement on both days. Every other meter needs an
-entry on each, or within its window.
+```
+meter Main
+  share equally
+  reading 2026-01-01 1000
+  reading 2026-04-01 1100
+  apartment Flat 1
+    reading 2026-01-01 200
+    reading 2026-04-01 230
+  apartment Flat 2
+    reading 2026-01-01 500
+    reading 2026-04-01 550
+```
+
+From the project's folder, build the program, and then bill the quarter with an invoice of 250.00:
+
+```
+stet build -o tmp/meter-tree
+tmp/meter-tree --invoice 250.00 examples/two-flats.txt
+```
+
+It prints the tree of meters, a summary, and a statement for each apartment and for the owner:
+
+```
+Water from 2026-01-01 to 2026-04-01, in cubic meters
+
+Meter      Measured  Children  Unexplained
+Main        100.000    80.000       20.000  !! suspicious loss: 20%, tolerance 10%
+├─ Flat 1    30.000
+└─ Flat 2    50.000
+
+Billed to  Own use  Common use  Unexplained    Total    Cost
+Flat 1      30.000       0.000       10.000   40.000  100.00
+Flat 2      50.000       0.000       10.000   60.000  150.00
+The owner    0.000       0.000        0.000    0.000    0.00
+In all      80.000       0.000       20.000  100.000  250.00
+
+Statement for Flat 1
+  2026-01-01 read 200.000
+  2026-04-01 read 230.000
+  Own use                                      30.000
+  Unexplained at Main: 20.000, shared equally  10.000
+  Total                                        40.000
+  Share of the invoice of 250.00               100.00
+
+Statement for Flat 2
+  2026-01-01 read 500.000
+  2026-04-01 read 550.000
+  Own use                                      50.000
+  Unexplained at Main: 20.000, shared equally  10.000
+  Total                                        60.000
+  Share of the invoice of 250.00               150.00
+
+Statement for the owner
+  Total                           0.000
+  Share of the invoice of 250.00   0.00
+```
+
+The main meter measured 100 cubic meters, and the apartments used 80. The outline says to share the other
+20 equally, and that loss is flagged because it's more than 10% of what was measured.
+
+[examples/elm-street.txt](examples/elm-street.txt) is a larger building, with risers, a garden tap, a
+rollover and a replaced meter. Read the [limits](#limits) before you send out a real bill.
+
+## Running it
+The command reads the outline from the file that you name, or else from standard input. It bills the
+period from the main meter's first reading to its last, unless `--from` or `--to` gives another day:
+
+```
+tmp/meter-tree --from 2026-01-01 --to 2026-04-01 examples/elm-street.txt
+```
+
+The main meter needs a reading or a replacement on both days. Every other meter needs an entry on each,
+or within its window. Without `--invoice`, the report is only about water.
 
 The exit code is 0 for a report, even one with flags, 1 for a mistake in the outline, 2 for a wrong
 option or a file that can't be read, and 3 if the output couldn't be written. Giving `--invoice`,
@@ -18,43 +89,22 @@ option or a file that can't be read, and 3 if the output couldn't be written. Gi
 early, as `| head` does, ends the command with 141.
 
 ## The outline
-[The example](examples/elm-street.txt) begins:
-
-```
-# 12 Elm Street. Readings are in cubic meters.
-meter Main
-  share by area
-  tolerance 5%
-  reading 2026-01-01 99900
-  reading 2026-04-01 72.5 rollover 5 digits
-  meter Riser A
-    share by use
-    reading 2026-01-01 4100
-    reading 2026-04-01 4190
-    apartment Flat 1
-      area 54
-      reading 2026-01-01 812.4
-      reading 2026-04-01 842.4
-    apartment Flat 2
-      area 71.5
-      reading 2026-01-01 1290
-      replaced 2026-02-10 old 1308.25 new 0
-      reading 2026-04-01 23.75
-```
+Each meter has a heading, and its entries, its settings and its children are indented under that. Its
+*children* are the meters that it feeds, and an *entry* is a reading, a replacement or an `unread` line.
 
 | Line | Meaning |
 |-|-|
-| `meter NAME` | The main meter or a riser. With no children, it measures common use, such as a garden tap. |
-| `apartment NAME` | An apartment's meter. It has no children. |
-| `reading DATE NUMBER` | What the dial showed, in cubic meters with up to three decimal places. |
+| `meter NAME` | This is the main meter or a riser. With no children, it's a *common meter*, such as a garden tap. |
+| `apartment NAME` | This is an apartment's meter, which has no children. |
+| `reading DATE NUMBER` | The dial showed NUMBER, in cubic meters with up to three decimal places. |
 | `reading DATE NUMBER rollover 5 digits` | The dial, which has 5 digits before the point, passed zero once. An unmarked lower reading is refused. |
-| `replaced DATE old NUMBER new NUMBER` | The old meter's last reading and the new one's first. If the old one rolled over, put `rollover 5 digits` before `new`. |
+| `replaced DATE old NUMBER new NUMBER` | The numbers are the old meter's last reading and the new one's first. If the old one rolled over, put `rollover 5 digits` before `new`. |
 | `unread DATE estimate NUMBER` | The meter wasn't read. NUMBER estimates the water used since the entry before. |
-| `unread DATE` | The same, estimated from the meter's own daily average. |
-| `share equally`, `share by use`, `share by area`, `share owner` | Who pays for the water that this meter's children don't account for. |
+| `unread DATE` | The meter wasn't read, and its use is estimated from its own daily average. |
+| `share equally`, `share by use`, `share by area`, `share owner` | This says who pays for the water that the meter's children don't account for. |
 | `tolerance 5%` | A loss above this part of what the meter measured is suspicious. |
-| `window 5 days`, `window 1 day` | How far an entry may be from an end of the period, from 0 to 31 days. |
-| `area NUMBER` | An apartment's floor area, for `share by area`. |
+| `window 5 days`, `window 1 day` | An entry may be this far from an end of the period, from 0 to 31 days. |
+| `area NUMBER` | This is an apartment's floor area, for `share by area`. |
 
 `share`, `tolerance` and `window` go on a meter, and hold for everything below it, until another meter
 gives its own. The main meter's defaults are `share owner`, `tolerance 10%` and `window 0 days`. A line
@@ -66,7 +116,7 @@ are names, and `Garden share owner` isn't.
 
 ### A meter that was read late, or not at all
 - For each end of the period, a meter uses its nearest entry within its window, and the earlier on a
-  tie. Nothing is prorated. It's refused if it has none, or the same one for both ends.
+  tie. Nothing is prorated. A meter is refused if it has no such entry, or the same one for both ends.
 - Only an apartment or a common meter can be `unread`, and not as its first entry.
 - Without a number, the estimate is the days since the entry before, times a daily average, rounded
   down to the liter. The average needs two earlier real entries (readings or replacements): the last
@@ -78,42 +128,13 @@ are names, and `Garden share owner` isn't.
 - Lower readings and rollover marks are judged against the last real entry.
 
 ## The report
-```
-Water from 2026-01-01 to 2026-04-01, in cubic meters
-
-Meter         Measured  Children  Unexplained
-Main           172.500   165.500        7.000
-├─ Riser A      90.000    72.000       18.000  !! suspicious loss: 20%, tolerance 5%
-│  ├─ Flat 1    30.000
-│  └─ Flat 2    42.000
-├─ Riser B      59.000    63.500        0.000  !! measured 4.500 less than its children
-│  └─ Flat 3    63.500
-└─ Garden       12.000                         common use
-
-Billed to  Own use  Common use  Unexplained    Total
-Flat 1      30.000       4.000        9.271   43.271
-Flat 2      42.000       4.000       12.844   58.844
-Flat 3      63.500       4.000        2.885   70.385
-The owner    0.000       0.000        0.000    0.000
-In all     135.500      12.000       25.000  172.500
-
-Statement for Flat 1, area 54
-  2026-01-01 read 812.400
-  2026-04-01 read 842.400
-  Own use                                        30.000
-  Common use at Garden: 12.000, shared equally    4.000
-  Unexplained at Main: 7.000, shared by area      1.771
-  Unexplained at Riser A: 18.000, shared by use   7.500
-  Total                                          43.271
-```
-
 - A meter's unexplained water is what it measured, less what its children used. That water, or a
   common meter's use, is shared among the apartments below the meter. If there are none, it's shared
   among those below the nearest meter above it that has some.
 - The owner pays for that water under `share owner`, and also if the building has no apartments, or if
   the rule is `share by use` and none of the apartments that would share it used any water.
-- A meter that measured less than its children is flagged, and counts as what they used. Above,
-  Riser B counts as 63.500 toward Main's children.
+- A meter that measured less than its children is flagged, and counts as what they used. So a riser
+  that measured 59, and whose apartments used 63.5, counts as 63.5 toward its own parent's children.
 - If the main meter itself measured less, the amounts are cut in proportion until they fit it:
   unexplained water first, and then own and common use. The statements show each cut.
 - Shares are rounded down to the liter, and the liters that are left go to the largest remainders.
@@ -132,12 +153,7 @@ Statement for Flat 1, area 54
 ### The invoice
 `--invoice AMOUNT` splits the utility's invoice for the period. AMOUNT is a plain number from 0 to
 999999999999.99, with at most two decimal places, and no sign, exponent, comma or currency. The summary
-gets a last column, `Cost`, and every statement gets a line after its total:
-
-```
-  Total                                          43.271
-  Share of the invoice of 812.40                 203.79
-```
+gets a last column, `Cost`, and every statement gets its share on a line after its total.
 
 If the main meter has an entry strictly between the period's two days, `--invoice` is refused unless you
 give both `--from` and `--to`.
@@ -156,7 +172,7 @@ The program bills from the outline alone, and keeps no record of the bills that 
 
 **It can't catch every mistake in an outline.**
 - An outline that's cut short can still be valid. If its last block or the last digit of a reading is
-  lost, that water is billed as unexplained, so check that the file is whole.
+  lost, that water can pass for a loss, so check that the file is whole.
 - A rollover's digits are checked only against the reading before, which has to fit in them. So
   `6 digits` typed for a dial of 5 adds 900,000 cubic meters, even if an earlier rollover said 5.
 - Any words on a heading that aren't refused or in a comment are part of the name. So
@@ -187,6 +203,9 @@ The program bills from the outline alone, and keeps no record of the bills that 
 - The whole invoice is split by water, including any standing charge.
 
 ## What's proved, and what's tested
+A proved rule holds for every input, and a tested one has been tried on some. `stet prove --thorough`
+checks the proofs, and `stet test --thorough --scripts` runs the tests.
+
 The proofs begin once the outline has been read into a tree, and end before the figures are turned
 into text. They hold for every calculation that finishes.
 
@@ -246,27 +265,28 @@ reading the input fails, and with 3 if writing the report fails, unless a closed
 can't hold a negative amount.
 
 **Only tested:**
-- Reading the options and the outline, finding its mistakes and their lines, and accepting a valid
-  one. That includes refusing a repeated name, which matters because the proofs know a share's meter
-  by its name.
-- That each statement is printed once, with the same figures as the summary. The proofs that the water
-  and the invoice add up are about the summary's figures. The cost on an apartment's statement is proved
-  only to be less than a cent from its exact part.
-- The main meter's default rule, tolerance and window.
-- That an area is asked for just where water is shared by area.
-- That each meter's common or unexplained water is billed exactly once, and who gets a spare liter.
-- The proportions of the cuts on a bill. They're proved only of the function that makes them.
-- Which apartments are rounded down when their shares would come to more than the invoice.
-- That an invoice with a date left out is refused only where it spans an entry, and at which line.
-- That an invoice changes nothing in a report but its own column and lines.
-- The printed text, including the tree's dates, the marks for estimates, the entries that a statement
-  lists, and what it calls counted earlier or carried forward.
-- The exit codes for the help and for a wrong option, and that a repeated option is refused.
+- The options and the outline are read correctly, a valid outline is accepted, and a mistake is refused
+  with its line. That includes a repeated name, which matters because the proofs know a share's meter by
+  its name.
+- Each statement is printed once, with the same figures as the summary. The proofs that the water and
+  the invoice add up are about the figures that the summary is made from. The cost on an apartment's
+  statement is proved only to be less than a cent from its exact part.
+- The main meter has the default rule, tolerance and window that are given above.
+- An area is asked for just where water is shared by area.
+- Each meter's common or unexplained water is billed exactly once, and a spare liter goes to the largest
+  remainder.
+- The cuts on a bill are in proportion. That's proved only of the function that makes them.
+- The right apartments are rounded down when their shares would come to more than the invoice.
+- An invoice with a date left out is refused only where it spans an entry, and at the main meter's line.
+- An invoice changes nothing in a report but its own column and lines.
+- The printed text is right, including the tree's dates, the marks for estimates, the entries that a
+  statement lists, and what it calls counted earlier or carried forward.
+- The help and a wrong option have the right exit codes, and a repeated option is refused.
 
-The printed tree, summary and statements are compared with a separate model on generated buildings,
-which have rollovers, replacements, late and unread entries, readings outside the period, and
-fractional areas and tolerances, with and without an invoice. So are single meters with long histories,
-ties and refusals. Slips are made on each of the buildings' lines in turn, and have to be refused with
-the right line. So do stray line breaks, names that read the same, and names that would swallow a
-remark or a setting. The built program is run on 100,000 apartments and on as many unread entries, with
-and without an invoice, and with nowhere to write its output.
+The printed tree, summary and statements are compared with a separate model, in src/model, on generated
+buildings, with and without an invoice. The buildings have rollovers, replacements, late and unread
+entries, readings outside the period, and fractional areas and tolerances. Single meters with long
+histories, ties and refusals are compared with it too. Slips are made on each of the buildings' lines in
+turn, and have to be refused with the right line. So do stray line breaks, names that read the same, and
+names that would swallow a remark or a setting. The built program is run on 100,000 apartments and on as
+many unread entries, with and without an invoice, and with nowhere to write its output.

@@ -55,6 +55,20 @@ test "the report covers the main meter's first reading to its last" with scenari
   })
 }
 
+const readme: [u8] = embed "../README.md"
+const two_flats: [u8] = embed "../examples/two-flats.txt"
+
+test "the README shows its example's whole outline, command and report" with scenarios {
+  arguments = "--invoice 250.00 examples/two-flats.txt"
+  with_tool(() => {
+    write_file("examples/two-flats.txt", two_flats)
+    expect readme.contains(concat(["```\n", two_flats, "```\n"]))
+    expect readme.contains("\ntmp/meter-tree {arguments}\n")
+    printed = run_command(arguments)
+    expect printed.exit_code == 0 and readme.contains("```\n{printed.stdout}```\n")
+  })
+}
+
 test "--from and --to choose the period" with scenarios {
   with_tool(() => {
     january = run_command("in --to 2026-02-01").stdout
